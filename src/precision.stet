@@ -1,0 +1,40 @@
+// The three element types, and the conversion of one element between them.
+//
+// An element is passed around as its bits, in the low end of a u32. Every value of every type is
+// also an F32, so a conversion goes through one, and rounds only once.
+import half { BF16, F16 }
+
+type Width = Int where 2 <= it <= 4
+
+// `width` is in bytes.
+pub table Precision | width: Width | smallest_normal: F32 {
+  f32               | 4            | 1.1754944e-38
+  f16               | 2            | 6.1035156e-5
+  bf16              | 2            | 1.1754944e-38
+}
+
+// Returns the value that an element stands for.
+pub inline fn Precision.decode(self, bits: u32) -> F32 {
+  require @width == 4 or bits <= 0xffff
+
+  match self {
+    :f32 => F32.from_bits(bits)
+    :f16 => F16.from_bits(u16(bits)).to_f32()
+    :bf16 => BF16.from_bits(u16(bits)).to_f32()
+  }
+}
+
+// Returns the element that's nearest to the value. Every NaN gives the type's standard quiet NaN.
+pub inline fn Precision.encode(self, value: F32) -> u32 {
+  match self {
+    :f32 => value.bits()
+    :f16 => F16.from_f32(value).bits()
+    :bf16 => BF16.from_f32(value).bits()
+  }
+}
+
+pub inline fn convert(from: Precision, to: Precision, bits: u32) -> u32 {
+  require from.width == 4 or bits <= 0xffff
+
+  to.encode(from.decode(bits))
+}
