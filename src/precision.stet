@@ -13,6 +13,24 @@ pub table Precision | width: Width | smallest_normal: F32 {
   bf16              | 2            | 1.1754944e-38
 }
 
+// Returns the bits of the element at this index in a tensor's data.
+pub inline fn Precision.load(self, data: [u8], index: Size) -> u32 {
+  require (index + 1) * @width <= data.size
+  claim @width == 4 or result <= 0xffff
+
+  if self is :f32 { data.load_le32(4 * index) } else { data.load_le16(2 * index) }
+}
+
+pub inline fn Precision.store(self, edit data: [u8], index: Size, bits: u32) {
+  require (index + 1) * @width <= data.size, @width == 4 or bits <= 0xffff
+
+  if self is :f32 {
+    data.store_le32(4 * index, bits)
+  } else {
+    data.store_le16(2 * index, u16(bits))
+  }
+}
+
 // Returns the value that an element stands for.
 pub inline fn Precision.decode(self, bits: u32) -> F32 {
   require @width == 4 or bits <= 0xffff

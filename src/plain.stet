@@ -1,0 +1,59 @@
+// Converts a run of elements one at a time.
+import ./precision { Precision, convert }
+import ./tally { Category, Tally, classify, error_of }
+
+// Fills `output` with the `count` elements of `input`, and returns what that cost.
+pub fn convert_each(
+  from: Precision,
+  to: Precision,
+  count: Size,
+  input: [u8],
+  edit output: [u8],
+) -> Tally {
+  require input.size == count * from.width, output.size == count * to.width
+
+  claim every i in 0..count { to.load(output, i) == convert(from, to, from.load(input, i)) }
+
+  // Each element is counted once, in its own category.
+  claim result.total() == count
+  claim every category: Category {
+    result.count(category)
+      == range_list(0, count).count(i => category_at(from, to, input, i) == category)
+  }
+
+  // No element moved further than the largest error, and one moved that far.
+  claim every i in 0..count { error_at(from, to, input, i) <= result.largest_error }
+  claim result.largest_error == 0.0
+    or any i in 0..count { error_at(from, to, input, i) == result.largest_error }
+
+  var tally = Tally {}
+  for i in 0..count {
+    invariant every category: Category {
+      tally.count(category)
+        == range_list(0, i).count(k => category_at(from, to, input, k) == category)
+    }
+
+    invariant every k in 0..i { error_at(from, to, input, k) <= tally.largest_error }
+    invariant tally.largest_error >= 0.0
+
+    before = from.decode(from.load(input, i))
+    bits = to.encode(before)
+    to.store(edit output, i, bits)
+    after = to.decode(bits)
+    prove classify(from, to, before, after) == category_at(from, to, input, i)
+    prove error_of(before, after) == error_at(from, to, input, i)
+    tally.record(classify(from, to, before, after), error_of(before, after))
+  }
+
+  tally
+}
+
+spec fn category_at(from: Precision, to: Precision, input: [u8], index: Int) -> Category {
+  bits = from.load(input, index)
+  classify(from, to, from.decode(bits), to.decode(convert(from, to, bits)))
+}
+
+spec fn error_at(from: Precision, to: Precision, input: [u8], index: Int) -> F32 {
+  bits = from.load(input, index)
+  error_of(from.decode(bits), to.decode(convert(from, to, bits)))
+}
