@@ -2,7 +2,7 @@
 import half { BF16, BF16Pair, F16, F16Pair }
 import ./plain { convert_each }
 import ./precision { Precision }
-import ./tally { Tally, error_of }
+import ./tally { Tally, classify, error_of }
 
 // The most elements that one call takes. Its input and output then fit in a core's cache together.
 pub const max_count = 1 << 16
@@ -14,9 +14,9 @@ pub simd fn convert_run(
   input: [u8],
   edit output: [u8],
 ) -> Tally {
-  require count <= max_count
+  proved require count <= max_count
   require input.size == count * from.width, output.size == count * to.width
-  tested claim same as convert_each
+  claim same as convert_each
 
   // Each arm gets its own copy of the loop, with no test of the types inside it.
   match (from, to) {
@@ -37,14 +37,23 @@ inline fn convert_pairs(
   input: [u8],
   edit output: [u8],
 ) -> Tally {
-  require count <= max_count
+  proved require count <= max_count
   require input.size == count * from.width, output.size == count * to.width
+  claim same as convert_each
 
   var costs = Costs {}
   for pair in 0..count / 2 {
+    invariant output == convert_each.after(2 * pair).output
+    invariant costs.matches(convert_each.after(2 * pair).tally, 2 * pair)
+
     (first, second) = load_pair(from, input, pair)
     (new_first, new_second) = store_pair(to, edit output, pair, first, second)
+    prove convert_each.after(2 * pair + 1).output
+      == stored(to, convert_each.after(2 * pair).output, 2 * pair, first)
+    prove convert_each.after(2 * pair + 2).output
+      == stored(to, convert_each.after(2 * pair + 1).output, 2 * pair + 1, second)
     costs.record(from, to, first, new_first)
+    prove costs.matches(convert_each.after(2 * pair + 1).tally, 2 * pair + 1)
     costs.record(from, to, second, new_second)
   }
 
@@ -60,6 +69,8 @@ inline fn convert_pairs(
 
 inline fn load_pair(from: Precision, input: [u8], pair: Size) -> (F32, F32) {
   require (2 * pair + 2) * from.width <= input.size
+  claim identical(result.0, from.decode(from.load(input, 2 * pair)))
+  claim identical(result.1, from.decode(from.load(input, 2 * pair + 1)))
 
   match from {
     :f32 => (F32.from_bits(input.load_le32(8 * pair)), F32.from_bits(input.load_le32(8 * pair + 4)))
@@ -84,6 +95,9 @@ inline fn store_pair(
   second: F32,
 ) -> (F32, F32) {
   require (2 * pair + 2) * to.width <= output.size
+  claim output == stored(to, stored(to, old output, 2 * pair, first), 2 * pair + 1, second)
+  claim identical(result.0, to.decode(to.encode(first)))
+  claim identical(result.1, to.decode(to.encode(second)))
 
   match to {
     :f32 => {
@@ -104,6 +118,13 @@ inline fn store_pair(
   }
 }
 
+// The data, with one element stored as the plain version stores it.
+spec fn stored(to: Precision, data: [u8], index: Int, value: F32) -> [u8] {
+  var changed = copy data
+  to.store(edit changed, index, to.encode(value))
+  changed
+}
+
 // A Tally whose fields are as wide as a vector's lanes. The sums can't wrap within `max_count`
 // elements, and an overflow test would stop the loop from being vectorized.
 type Costs {
@@ -114,8 +135,32 @@ type Costs {
   largest_error_bits: u32 = 0,  // Floats that aren't negative are in the same order as their bits.
 }
 
+// Whether this says the same as the tally of `count` elements.
+spec fn Costs.matches(self, tally: Tally, count: Int) -> Bool {
+  tally.exact == count - @inexact
+    and tally.rounded == @inexact - @overflowed - @subnormal - @flushed
+    and tally.overflowed == @overflowed
+    and tally.subnormal == @subnormal
+    and tally.flushed == @flushed
+    and @largest_error_bits <= 0x7f80_0000
+    and identical(tally.largest_error, F32.from_bits(@largest_error_bits))
+}
+
 // This has `classify`'s rules without its branches.
 inline fn Costs.record(edit self, from: Precision, to: Precision, before: F32, after: F32) {
+  proved require @largest_error_bits <= 0x7f80_0000
+
+  spec category = classify(from, to, before, after)
+  claim @inexact == old @inexact +% u32(category is not :exact)
+  claim @overflowed == old @overflowed +% u32(category is :overflowed)
+  claim @subnormal == old @subnormal +% u32(category is :subnormal)
+  claim @flushed == old @flushed +% u32(category is :flushed)
+  claim @largest_error_bits <= 0x7f80_0000
+  claim identical(
+    F32.from_bits(@largest_error_bits),
+    max(F32.from_bits(old @largest_error_bits), error_of(before, after)),
+  )
+
   (was, now) = (before.abs(), after.abs())
   is_subnormal = (was >= from.smallest_normal) & (now > 0.0) & (now < to.smallest_normal)
   @inexact +%= u32(is_subnormal | ((before != after) & (was >= 0.0)))
