@@ -67,6 +67,23 @@ pub fn Header.check(take tensors: List<Tensor>, data_size: Size) -> Header fails
   Header { tensors, data_size }
 }
 
+// Returns the header of a copy in which each tensor has its target's type. The data is in the
+// header's order, with no gaps.
+pub fn Header.retyped(self, targets: [Precision]) -> Header {
+  require targets.size == @tensors.size
+
+  var tensors = List<Tensor>(), offset = u64(0)
+  for i, tensor in @tensors {
+    byte_length = tensor.element_count() * u64(targets[i].width)
+    tensors.push(Tensor { ..tensor, precision: targets[i], offset, byte_length })
+    offset += byte_length
+  }
+
+  Header.check(tensors, Int(offset)) catch refusal {
+    panic("the copy's header is wrong: {refusal}")
+  }
+}
+
 pub fn Tensor.element_count(self) -> u64 { @byte_length / u64(@precision.width) }
 
 fn Tensor.has_right_length(self) -> Bool {
