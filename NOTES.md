@@ -2,7 +2,7 @@
 
 ## Open questions
 - **Which category wins when a value is unchanged, but is subnormal in its new type?** 2^-15 as a half float is both exact and newly subnormal, and the spec allows it only one category. It's counted as subnormal, because the spec asks for *every* element that becomes subnormal. It adds nothing to the largest error. An element that was subnormal already hasn't *become* so, and counts as exact, rounded or flushed.
-- **Is the largest error absolute or relative?** It's absolute, so it's `inf` for a tensor in which anything overflowed.
+- **Is the largest error absolute or relative?** It's absolute, so it's `Infinity` for a tensor in which anything overflowed.
 
 ## Rules that must always hold
 1. Every element is counted in exactly one of the five categories, so a tensor's counts add up to its element count.

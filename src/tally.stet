@@ -69,3 +69,18 @@ pub fn Tally.record(edit self, category: Category, error: F32) {
 
   @largest_error = max(@largest_error, error)
 }
+
+pub fn Tally.plus(self, other: Tally) -> Tally {
+  claim every category: Category {
+    result.count(category) == @count(category) + other.count(category)
+  }
+
+  Tally {
+    exact: @exact + other.exact,
+    rounded: @rounded + other.rounded,
+    overflowed: @overflowed + other.overflowed,
+    subnormal: @subnormal + other.subnormal,
+    flushed: @flushed + other.flushed,
+    largest_error: max(@largest_error, other.largest_error),
+  }
+}

@@ -1,0 +1,22 @@
+test "each count is under its heading, and the totals come last" {
+  first = Tally { exact: 1, rounded: 2, subnormal: 4, flushed: 5, largest_error: 2.5e-9 }
+  second = Tally { exact: 10, overflowed: 3, largest_error: F32.infinity() }
+  rows = [
+    Row { name: "embedding", from: :f32, to: :f16, tally: first },
+    Row { name: "head", from: :bf16, to: :f16, tally: second },
+  ]
+
+  expect format(rows) == """
+    tensor     from  to   elements  exact  rounded  overflowed  subnormal  flushed  largest error
+    embedding  f32   f16        12      1        2           0          4        5         2.5e-9
+    head       bf16  f16        13     10        0           3          0        0       Infinity
+    total      -     -          25     11        2           3          4        5       Infinity
+
+    """
+}
+
+test "a name can't forge a line of the report" {
+  row = Row { name: "a\ntotal\u{1b}[2K", from: :f32, to: :f16, tally: Tally {} }
+  expect format([row]).lines().size == 3
+  expect not format([row]).has(0x1b)
+}
