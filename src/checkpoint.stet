@@ -1,0 +1,84 @@
+// Converts a checkpoint file a run of elements at a time, so that its size doesn't affect memory.
+import io
+import ./header { Header, Tensor }
+import ./layout { Damage, prefix_size }
+import ./paired { convert_run, max_count }
+import ./precision { Precision }
+import ./report { Row }
+import ./tally { Tally }
+
+// Saves a copy in which each tensor has the type that's chosen for it, and returns what that cost.
+// If it fails, whatever was at `output` is left as it was.
+pub fn convert(input: Path, output: Path, choose: fn(Tensor) -> Precision) -> List<Row> {
+  file = io.open(input)
+  var rows = List<Row>()
+  io.save_with(output, add => {
+    rows = file.fail_if_changed(() => write_copy(file, choose, add))
+  })
+
+  rows
+}
+
+fn write_copy(
+  file: io.File,
+  choose: fn(Tensor) -> Precision,
+  add: fn([u8]) fails io.Error,
+) -> List<Row> {
+  (original, data_start) = read_header(file)
+  targets = original.tensors.map(choose)
+  add(layout.encode(original.retyped(targets).tensors))
+
+  var rows = List<Row>(), buffers = Buffers {}
+  for i, tensor in original.tensors {
+    tally = write_tensor(file, data_start, tensor, targets[i], edit buffers, add)
+    rows.push(Row { name: tensor.name, from: tensor.precision, to: targets[i], tally })
+  }
+
+  rows
+}
+
+// Returns the header, and where the data starts.
+fn read_header(file: io.File) -> (Header, Size) {
+  file_size = file.size()
+  prefix = file.read_exact(0, min(prefix_size, file_size)) else fail file.error(:changed)
+  entries_size = layout.decode_prefix(prefix, file_size)
+  entries = file.read_exact(prefix_size, entries_size) else fail file.error(:changed)
+  data_start = prefix_size + entries_size
+  (Header.check(layout.decode_entries(entries), file_size - data_start), data_start)
+}
+
+// Room for one run, which all the tensors share.
+type Buffers {
+  input: List<u8> = List.filled(4 * max_count, 0),
+  output: List<u8> = List.filled(4 * max_count, 0),
+}
+
+fn write_tensor(
+  file: io.File,
+  data_start: Size,
+  tensor: Tensor,
+  to: Precision,
+  edit buffers: Buffers,
+  add: fn([u8]) fails io.Error,
+) -> Tally {
+  (from, element_count) = (tensor.precision, Int(tensor.element_count()))
+  var tally = Tally {}
+  for first in 0..element_count by max_count {
+    count = min(max_count, element_count - first)
+    edit input = buffers.input[..count * from.width]
+    position = data_start + Int(tensor.offset) + first * from.width
+    if file.read_at(position, edit input) < input.size { fail file.error(:changed) }
+
+    // A tensor that keeps its type is copied as it is, which also keeps its NaNs' payloads.
+    if from == to {
+      add(input)
+      tally.exact += count
+    } else {
+      edit output = buffers.output[..count * to.width]
+      tally = tally.plus(convert_run(from, to, count, input, edit output))
+      add(output)
+    }
+  }
+
+  tally
+}

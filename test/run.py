@@ -1,0 +1,101 @@
+#!/usr/bin/env python3
+"""Runs the built program, $PROGRAM, on files that Python writes and reads by itself."""
+import math
+import os
+import random
+import struct
+import subprocess
+
+F32, F16, BF16 = 1, 2, 3
+
+
+def header(code, count):
+    """The header of a checkpoint with one tensor, named w."""
+    byte_length = count * (4 if code == F32 else 2)
+    entry = struct.pack("<Q1sBQQQQ", 1, b"w", code, 1, count, 0, byte_length)
+    return b"TENSORS1" + struct.pack("<Q", len(entry)) + entry
+
+
+def write(path, contents):
+    with open(path, "wb") as file:
+        file.write(contents)
+
+
+def read(path):
+    with open(path, "rb") as file:
+        return file.read()
+
+
+def run(*arguments, exit_code=0):
+    done = subprocess.run([os.environ["PROGRAM"], *arguments], capture_output=True, text=True)
+    assert done.returncode == exit_code, (arguments, done.returncode, done.stderr)
+    return done
+
+
+def convert(source, target, to):
+    """Returns the tensor's element count, its five counts and its largest error."""
+    *counts, error = run(source, target, "--to", to).stdout.splitlines()[1].split()[3:]
+    (single,) = struct.unpack("f", struct.pack("f", float(error)))
+    return [int(count) for count in counts] + [single]
+
+
+def test_half_floats_match_python():
+    rng = random.Random(1)
+    count = 200_001
+    values = [rng.uniform(-1, 1) * 2 ** rng.randint(-26, 15) for _ in range(count)]
+    data = struct.pack(f"<{count}f", *values)
+    before = struct.unpack(f"<{count}f", data)
+    halves = struct.pack(f"<{count}e", *before)
+    pairs = list(zip(before, struct.unpack(f"<{count}e", halves)))
+    flushed = sum(old != 0 and new == 0 for old, new in pairs)
+    subnormal = sum(0 < abs(new) < 2**-14 for _, new in pairs)
+    exact = sum(old == new and not 0 < abs(new) < 2**-14 for old, new in pairs)
+    rounded = count - exact - subnormal - flushed
+    error = max(abs(old - new) for old, new in pairs)
+
+    write("in", header(F32, count) + data)
+    assert convert("in", "out", "f16") == [count, exact, rounded, 0, subnormal, flushed, error]
+    assert read("out") == header(F16, count) + halves
+
+
+def test_every_16_bit_value_survives_a_round_trip():
+    for code, name, infinity in [(F16, "f16", 0x7C00), (BF16, "bf16", 0x7F80)]:
+        elements = [bits for bits in range(1 << 16) if bits & 0x7FFF <= infinity]
+        write("in", header(code, len(elements)) + struct.pack(f"<{len(elements)}H", *elements))
+        assert convert("in", "wide", "f32") == [len(elements), len(elements), 0, 0, 0, 0, 0]
+        assert convert("wide", "back", name)[-1] == 0
+        assert read("back") == read("in")
+
+
+def test_a_link_to_the_original_is_not_overwritten():
+    original = header(F32, 1) + struct.pack("<f", 0.1)
+    write("in", original)
+    os.symlink("in", "soft")
+    os.link("in", "hard")
+    for link in ["soft", "hard"]:
+        assert "would replace the original" in run("in", link, "--to", "f16", exit_code=2).stderr
+    assert read("in") == original
+
+
+def test_a_refusal_leaves_no_file_behind():
+    write("in", header(F32, 2) + bytes(7))
+    names = sorted(os.listdir())
+    assert "past the end" in run("in", "new", "--to", "f16", exit_code=1).stderr
+    assert sorted(os.listdir()) == names
+
+
+def test_a_large_tensor(count):
+    # The file is sparse, so it takes no room. Only its last element isn't zero.
+    with open("large", "wb") as file:
+        file.write(header(BF16, count))
+        file.seek(2 * (count - 1), os.SEEK_CUR)
+        file.write(struct.pack("<H", 0x7F00))
+    assert convert("large", "/dev/null", "f16") == [count, count - 1, 0, 1, 0, 0, math.inf]
+    os.remove("large")
+
+
+test_half_floats_match_python()
+test_every_16_bit_value_survives_a_round_trip()
+test_a_link_to_the_original_is_not_overwritten()
+test_a_refusal_leaves_no_file_behind()
+test_a_large_tensor(int(os.environ.get("LARGE_COUNT", 100_000_001)))
