@@ -3,6 +3,7 @@ import cli
 import io
 import system
 import ./checkpoint
+import ./choice { Choice, Rule }
 import ./header
 import ./layout
 import ./precision { Precision }
@@ -12,10 +13,14 @@ import ./report
 data Options {
   input: cli.File,
   output: cli.File,
-  to: Precision,  // the type for every tensor
-}
+  to: Precision?,  // the type for each tensor that no --set matches
+  // the type for names that match, with * and ? as wildcards. The first match wins
+  set: List<Rule>,
+} where to is not none or not set.is_empty(), "--to or --set is needed"
 
-Options is cli.Cli { input as "INPUT", output as "OUTPUT", to as "--to" }
+Options is cli.Cli {
+  input as "INPUT", output as "OUTPUT", to as "--to TYPE", set as "--set PATTERN=TYPE"
+}
 
 const exit_refused: u8 = 1
 const exit_trouble: u8 = 2
@@ -31,7 +36,12 @@ fn run(options: Options) -> u8 {
     return complain(exit_trouble, "the copy would replace the original")
   }
 
-  rows = checkpoint.convert(input, output, _ => options.to)
+  choice = Choice { rules: options.set, fallback: options.to }
+  rows = checkpoint.convert(input, output, tensor => choice.type_for(tensor))
+  for rule in choice.unused_rules(rows.map(row => row.name)) {
+    Log.line("tensorconv: warning: --set {system.unquoted_line(rule.text())} applied to no tensor")
+  }
+
   io.write_stdout(report.format(rows)) catch e {
     return complain(exit_report_lost, "the copy was saved, but the report was lost: {e}")
   }

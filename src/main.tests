@@ -60,6 +60,26 @@ test "converts every tensor, and reports each category" with scenarios {
   })
 }
 
+test "converts by pattern, and copies the other tensors bit for bit" with scenarios {
+  with_input(sample(), () => {
+    result = run_command("in out --set w*=bf16 --set bias=f32")
+    expect result.exit_code == 0
+    expect result.stderr == "tensorconv: warning: --set bias=f32 applied to no tensor\n"
+    expect read_file_bytes("out")
+      == file_of(
+        [vector("weight", :bf16, 0, 5), vector("norm", :bf16, 10, 2)],
+        model.data_of(:bf16, [0x3f80, 0x4500, 0xc7c3, 0x3728, 0xb089, 0x3f80, 0xff81]),
+      )
+  })
+}
+
+test "a pattern overrides --to" with scenarios {
+  with_input(sample(), () => {
+    lines = run_command("in out --to f16 --set norm=f32").stdout.lines()
+    expect lines[1].starts_with("weight  f32   f16") and lines[2].starts_with("norm    bf16  f32")
+  })
+}
+
 // The data is in the opposite order to the header, and has gaps that leave it unaligned.
 test "matches the model" (types: List<Precision>, to: Precision) with scenarios {
   contents =
@@ -132,6 +152,7 @@ test "mistakes on the command line" with scenarios {
     expect run_command("in ./in --to f16") == failure(2, "the copy would replace the original")
     expect run_command("missing out --to f16") == failure(2, "missing: no such file or folder")
     expect run_command("in out --to f8").exit_code == 2
+    expect run_command("in out --set weight").exit_code == 2
     expect run_command("in out").exit_code == 2
     expect read_file_bytes("in") == sample() and read_file_bytes("out") is none
   })
