@@ -26,7 +26,7 @@ fn write_copy(
 ) -> List<Row> {
   (original, data_start) = read_header(file)
   targets = original.tensors.map(choose)
-  add(layout.encode(original.retyped(targets).tensors))
+  add(layout.encode(retyped(original, targets).tensors))
 
   var rows = List<Row>(), buffers = Buffers {}
   for i, tensor in original.tensors {
@@ -45,6 +45,23 @@ fn read_header(file: io.File) -> (Header, Size) {
   entries = file.read_exact(prefix_size, entries_size) else fail file.error(:changed)
   data_start = prefix_size + entries_size
   (Header.check(layout.decode_entries(entries), file_size - data_start), data_start)
+}
+
+// Returns the header of a copy in which each tensor has its target's type. The data is in the
+// header's order, with no gaps.
+fn retyped(original: Header, targets: [Precision]) -> Header {
+  require targets.size == original.tensors.size
+
+  var tensors = List<Tensor>(), offset = u64(0)
+  for i, tensor in original.tensors {
+    byte_length = tensor.element_count() * u64(targets[i].width)
+    tensors.push(Tensor { ..tensor, precision: targets[i], offset, byte_length })
+    offset += byte_length
+  }
+
+  Header.check(tensors, Int(offset)) catch refusal {
+    panic("the copy's header is wrong: {refusal}")
+  }
 }
 
 // Room for one run, which all the tensors share.

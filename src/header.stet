@@ -1,4 +1,6 @@
 // What a checkpoint's header says, and the rules that it has to meet.
+must not panic
+
 import ./precision { Precision }
 
 // `offset` counts from the start of the checkpoint's data.
@@ -54,8 +56,6 @@ pub fn Header.check(take tensors: List<Tensor>, data_size: Size) -> Header fails
     result.tensors == old tensors and result.data_size == data_size
   }
 
-  claim never panics
-
   for tensor in tensors {
     if not tensor.has_right_length() { fail :wrong_length(tensor.name) }
     if tensor.byte_length > data_size or tensor.offset > u64(data_size) - tensor.byte_length {
@@ -65,23 +65,6 @@ pub fn Header.check(take tensors: List<Tensor>, data_size: Size) -> Header fails
 
   if find_overlap(tensors) is some((i, j)) { fail :overlap(tensors[i].name, tensors[j].name) }
   Header { tensors, data_size }
-}
-
-// Returns the header of a copy in which each tensor has its target's type. The data is in the
-// header's order, with no gaps.
-pub fn Header.retyped(self, targets: [Precision]) -> Header {
-  require targets.size == @tensors.size
-
-  var tensors = List<Tensor>(), offset = u64(0)
-  for i, tensor in @tensors {
-    byte_length = tensor.element_count() * u64(targets[i].width)
-    tensors.push(Tensor { ..tensor, precision: targets[i], offset, byte_length })
-    offset += byte_length
-  }
-
-  Header.check(tensors, Int(offset)) catch refusal {
-    panic("the copy's header is wrong: {refusal}")
-  }
 }
 
 pub fn Tensor.element_count(self) -> u64 { @byte_length / u64(@precision.width) }

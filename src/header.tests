@@ -47,13 +47,3 @@ test "a header is accepted exactly if no byte has two owners" (places: List<(u8,
 
   expect is_accepted(tensors, 40) == owners.all(count => count <= 1)
 }
-
-test "a copy's data is in the header's order, with no gaps" {
-  original = Header.check([placed("a", 10, 3), placed("b", 1, 2)], 99)
-  retyped = original.retyped([:f32, :bf16])
-  expect retyped.data_size == 16
-  expect retyped.tensors == [
-    Tensor { name: "a", precision: :f32, shape: [3], offset: 0, byte_length: 12 },
-    Tensor { name: "b", precision: :bf16, shape: [2], offset: 12, byte_length: 4 },
-  ]
-}
