@@ -78,9 +78,13 @@ fn write_tensor(
   edit buffers: Buffers,
   add: fn([u8]) fails io.Error,
 ) -> Tally {
+  claim if succeeds { result.total() == tensor.element_count() }
+
   (from, element_count) = (tensor.precision, Int(tensor.element_count()))
-  var tally = Tally {}
-  for first in 0..element_count by max_count {
+  var tally = Tally {}, first = 0
+  while first < element_count {
+    invariant tally.total() == first and first <= element_count
+
     count = min(max_count, element_count - first)
     edit input = buffers.input[..count * from.width]
     position = data_start + Int(tensor.offset) + first * from.width
@@ -95,6 +99,8 @@ fn write_tensor(
       tally = tally.plus(convert_run(from, to, count, input, edit output))
       add(output)
     }
+
+    first += count
   }
 
   tally

@@ -31,6 +31,10 @@ fn complain(exit_code: u8, message: Str) -> u8 {
 }
 
 fn run(options: Options) -> u8 {
+  claim before checkpoint.convert(original, target, _) {
+    io.is_same_file(original, target) returned false
+  }
+
   (input, output) = (options.input.path(), options.output.path())
   if io.is_same_file(input, output) {
     return complain(exit_trouble, "the copy would replace the original")

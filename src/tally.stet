@@ -32,6 +32,7 @@ pub inline fn classify(from: Precision, to: Precision, before: F32, after: F32) 
 // NaN that stayed one. The difference between a number and its rounding is exact as an F32.
 pub inline fn error_of(before: F32, after: F32) -> F32 {
   claim result >= 0.0
+  claim if before.is_finite() and not after.is_nan() { result == (after - before).abs() }
 
   distance = (after - before).abs()
   if distance > 0.0 { distance } else { 0.0 }
