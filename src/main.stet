@@ -1,6 +1,7 @@
 // The command line, messages and exit codes.
 import cli
 import io
+import sockets
 import system
 import ./checkpoint
 import ./choice { Choice, Rule }
@@ -53,8 +54,7 @@ fn run(options: Options) -> u8 {
   0
 }
 
-fn main() -> u8 {
-  options = cli.read<Options>("tensorconv") catch e { return cli.report(e) }
+fn run_or_complain(options: Options) -> u8 {
   run(options) catch e {
     match e {
       layout.Damage(damage) => complain(exit_refused, "{options.input.text()}: {damage}")
@@ -62,4 +62,14 @@ fn main() -> u8 {
       io.Error(error) => complain(exit_trouble, error.unquoted())
     }
   }
+}
+
+fn main() -> u8 {
+  options = cli.read<Options>("tensorconv") catch e { return cli.report(e) }
+
+  // Canceling the save removes its hidden temporary file, which may hold many gigabytes.
+  (exit_code, received) =
+    sockets.until_signal([:int, :term, :hup], 5s, () => run_or_complain(options))
+  if received is some(signal) { Signals.exit_with_signal(signal) }
+  exit_code
 }

@@ -3,8 +3,10 @@
 import math
 import os
 import random
+import signal
 import struct
 import subprocess
+import time
 
 F32, F16, BF16 = 1, 2, 3
 
@@ -84,6 +86,21 @@ def test_a_refusal_leaves_no_file_behind():
     assert sorted(os.listdir()) == names
 
 
+def test_a_signal_leaves_no_file_behind():
+    count = 1 << 32
+    write("long", header(F32, count))
+    os.truncate("long", len(header(F32, count)) + 4 * count)
+    names = sorted(os.listdir())
+    process = subprocess.Popen([os.environ["PROGRAM"], "long", "new", "--to", "f16"])
+    while sorted(os.listdir()) == names and process.poll() is None:
+        time.sleep(0.01)
+    time.sleep(0.1)
+    process.send_signal(signal.SIGTERM)
+    assert process.wait() == -signal.SIGTERM
+    assert sorted(os.listdir()) == names
+    os.remove("long")
+
+
 def test_a_large_tensor(count):
     # The file is sparse, so it takes no room. Only its last element isn't zero.
     with open("large", "wb") as file:
@@ -98,4 +115,5 @@ test_half_floats_match_python()
 test_every_16_bit_value_survives_a_round_trip()
 test_a_link_to_the_original_is_not_overwritten()
 test_a_refusal_leaves_no_file_behind()
+test_a_signal_leaves_no_file_behind()
 test_a_large_tensor(int(os.environ.get("LARGE_COUNT", 100_000_001)))
