@@ -83,6 +83,7 @@ fn write_tensor(
   (from, element_count) = (tensor.precision, Int(tensor.element_count()))
   var tally = Tally {}, first = 0
   while first < element_count {
+    // Each element before this run has been counted once.
     invariant tally.total() == first and first <= element_count
 
     count = min(max_count, element_count - first)

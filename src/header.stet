@@ -131,9 +131,6 @@ fn occupied_by_offset(tensors: [Tensor]) -> List<Size> {
   var order = List<Size>()
   for i, tensor in tensors {
     invariant every j in order { j < i and tensors[j].byte_length > 0 }
-    invariant every j in 0..i {
-      if tensors[j].byte_length > 0 { order.has(j) }
-    }
 
     invariant every a in 0..order.size {
       every b in a + 1..order.size { order[a] < order[b] }

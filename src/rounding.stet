@@ -84,9 +84,7 @@ pub proof fn keeps_infinities_and_nans(from: Precision, to: Precision, bits: u32
     convert(from, to, bits) % sign_bit(to) > infinity(to)
   }
 
-  if bits % sign_bit(from) > infinity(from) {
-    prove from.decode(bits).is_nan() by { cases from }
-  }
+  if bits % sign_bit(from) > infinity(from) { prove from.decode(bits).is_nan() }
 }
 
 // Widening and then narrowing gives back the bits of everything but a NaN.
@@ -97,7 +95,6 @@ pub proof fn widening_can_be_undone(narrow: Precision, bits: u32) {
   positive = bits % 0x8000
   single = convert(narrow, :f32, positive)
   widening_is_exact(narrow, positive)
-  keeps_the_sign(narrow, :f32, positive)
   keeps_the_sign(:f32, narrow, single)
   if positive < infinity(narrow) {
     rounds_to_nearest_even(:f32, narrow, single, positive)

@@ -29,12 +29,11 @@ proof fn widening_is_exact(from: Precision, bits: u32) {
   if from is :bf16 {
     prove single == bits * 0x1_0000
     prove single / 0x80_0000 == bits / 0x80 and single % 0x80_0000 == bits % 0x80 * 0x1_0000
-    prove value(:f32, single) == value(from, bits) by { cases bits / 0x80 }
+    prove value(:f32, single) == value(from, bits)
   } else if from is :f16 and bits < 0x400 {
     tiny_widening(bits)
   } else if from is :f16 and bits < 0x7c00 {
     prove single == bits * 0x2000 + 0x3800_0000
-    prove value(:f32, single) == value(from, bits) by { cases bits / 0x400 }
   }
 }
 
@@ -42,9 +41,7 @@ proof fn tiny_widening(bits: u32) {
   require bits < 0x400
 
   spec single = convert(:f16, :f32, bits)
-  claim single < smallest_normal_half and value(:f32, single) == value(:f16, bits) by {
-    cases bits.bit_width()
-  }
+  claim single < smallest_normal_half and value(:f32, single) == value(:f16, bits)
 }
 
 // The bits of the F32 that's midway between a positive 16-bit element and the next.
@@ -72,7 +69,6 @@ proof fn midpoint_is_midway(narrow: Precision, below: u32) {
   } else {
     widening_is_exact(:f16, 2 * below + 1)
     prove value(:f16, 2 * below + 1) == value(:f16, below) + value(:f16, below + 1)
-    prove 2 * value(:f32, middle) == value(:f32, middle + 0x80_0000) by { cases middle / 0x80_0000 }
   }
 }
 
@@ -82,31 +78,21 @@ proof fn bfloat_midpoint(below: u32) {
   spec middle = below * 0x1_0000 + 0x8000
   claim 2 * value(:f32, middle) == value(:bf16, below) + value(:bf16, below + 1)
 
-  widening_is_exact(:bf16, below)
-  prove middle / 0x80_0000 == below / 0x80
-    and middle % 0x80_0000 == below % 0x80 * 0x1_0000 + 0x8000
-  prove value(:bf16, below + 1) == scaled(below / 0x80, below % 0x80 + 1, 0x80, 16)
-  same_exponent(below / 0x80, below % 0x80)
+  bfloat_midpoint_from_fields(below / 0x80, below % 0x80)
 }
 
-proof fn same_exponent(exponent: u32, fraction: u32) {
+proof fn bfloat_midpoint_from_fields(exponent: u32, fraction: u32) {
   require exponent < 255, fraction < 0x80
   claim 2 * scaled(exponent, fraction * 0x1_0000 + 0x8000, 0x80_0000, 0)
-      == scaled(exponent, fraction, 0x80, 16) + scaled(exponent, fraction + 1, 0x80, 16) by {
-    cases exponent
-  }
+    == scaled(exponent, fraction, 0x80, 16) + scaled(exponent, fraction + 1, 0x80, 16)
 }
 
 proof fn half_midpoint(below: u32) {
   require 0x400 <= below < 0x7c00
 
   spec middle = below * 0x2000 + 0x3800_1000
-  claim 2 * value(:f32, middle) == value(:f16, below) + value(:f16, below + 1) by {
-    cases below / 0x400
-  }
+  claim 2 * value(:f32, middle) == value(:f16, below) + value(:f16, below + 1)
 
-  prove middle / 0x80_0000 == below / 0x400 + 112
-    and middle % 0x80_0000 == below % 0x400 * 0x2000 + 0x1000
   prove value(:f16, below + 1) == scaled(below / 0x400, below % 0x400 + 1, 0x400, 125)
 }
 
@@ -159,7 +145,6 @@ proof fn narrowing_stays_between_midpoints(narrow: Precision, single: u32) {
     midpoint_is_midway(narrow, chosen - 1)
     narrowing_turns_at_midpoint(narrow, chosen - 1)
     if single < middle { narrowing_keeps_order(narrow, single, middle - 1) }
-    prove middle + chosen % 2 <= single
     values_rise(:f32, middle, single)
   }
 
@@ -168,7 +153,6 @@ proof fn narrowing_stays_between_midpoints(narrow: Precision, single: u32) {
     midpoint_is_midway(narrow, chosen)
     narrowing_turns_at_midpoint(narrow, chosen)
     if single > middle { narrowing_keeps_order(narrow, middle + 1, single) }
-    prove single + chosen % 2 <= middle
     values_rise(:f32, single, middle)
   }
 }
@@ -181,7 +165,6 @@ proof fn narrowing_keeps_order(narrow: Precision, low: u32, high: u32) {
     tiny_narrowing(low)
     if high < smallest_normal_half {
       tiny_narrowing(high)
-      prove F32.from_bits(low) <= F32.from_bits(high)
       prove F32.from_bits(low) + 0.5 <= F32.from_bits(high) + 0.5
     }
   }
@@ -198,6 +181,4 @@ proof fn tiny_narrowing(single: u32) {
   claim convert(:f32, :f16, single) == (single >> 31) * 0x8000 + (tiny + 0.5).bits() - 0x3f00_0000
 
   prove 0.0 <= tiny <= 6.1035156e-5
-  prove 0.5 <= tiny + 0.5 <= 0.50006104
-  prove 0x3f00_0000 <= (tiny + 0.5).bits() <= 0x3f00_0400
 }
