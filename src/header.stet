@@ -67,7 +67,11 @@ pub fn Header.check(take tensors: List<Tensor>, data_size: Size) -> Header fails
   Header { tensors, data_size }
 }
 
-pub fn Tensor.element_count(self) -> u64 { @byte_length / u64(@precision.width) }
+pub fn Tensor.element_count(self) -> u64 {
+  claim if @has_right_length() { result == product(@shape) }
+
+  @byte_length / u64(@precision.width)
+}
 
 fn Tensor.has_right_length(self) -> Bool {
   claim result == (product(@shape) * @precision.width == @byte_length)
