@@ -118,6 +118,58 @@ test "a tensor that's longer than a run" with scenarios {
   })
 }
 
+// A tensor of two runs and a part, with another after it. Its elements repeat every 7, so a run
+// that's read from the wrong place differs, and one of them is a NaN with a payload.
+test "a tensor of several runs matches the model, for each pair of types" with scenarios {
+  (from, to) = (each(Precision.all), each(Precision.all))
+  cycle = model.varied_elements(from)
+  repeats = 2 * paired.max_count / cycle.size + 1
+  count = repeats * cycle.size
+
+  (converted, once) = model.converted(from, to, cycle)
+  old_cycle = model.data_of(from, cycle)
+  new_cycle = if from == to { copy old_cycle } else { converted }
+  tally = Tally {
+    exact: repeats * once.exact,
+    rounded: repeats * once.rounded,
+    overflowed: repeats * once.overflowed,
+    subnormal: repeats * once.subnormal,
+    flushed: repeats * once.flushed,
+    largest_error: once.largest_error,
+  }
+
+  input = file_of(
+    [vector("long", from, 0, count), vector("next", from, count * from.width, cycle.size)],
+    List.filled(repeats + 1, old_cycle).join([]),
+  )
+
+  expected = file_of(
+    [vector("long", to, 0, count), vector("next", to, count * to.width, cycle.size)],
+    List.filled(repeats + 1, new_cycle).join([]),
+  )
+
+  with_input(input, () => {
+    rows = [Row { name: "long", from, to, tally }, Row { name: "next", from, to, tally: once }]
+    expect run_command("in out --to {to.name}") == CommandResult { stdout: report.format(rows) }
+    expect read_file_bytes("out") == expected
+  })
+}
+
+test "the largest error is reported whichever run it's in" with scenarios {
+  count = 2 * paired.max_count + 1
+  var data = List.filled(4 * count, u8(0))
+  for run in 0..3 {
+    data.store_le32(4 * run * paired.max_count, F32(1024.25).bits())
+  }
+
+  data.store_le32(4 * each(0..3) * paired.max_count, F32(2049.0).bits())
+  with_input(file_of([vector("w", :f32, 0, count)], data), () => {
+    tally = Tally { exact: count - 3, rounded: 3, largest_error: 1.0 }
+    expect run_command("in out --to f16").stdout
+      == report.format([Row { name: "w", from: :f32, to: :f16, tally }])
+  })
+}
+
 test "a refused checkpoint leaves the output as it was" with scenarios {
   (a, data) = (vector("a", :f32, 0, 2), [u8(0); 8])
   (input, message) = each(

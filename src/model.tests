@@ -97,3 +97,18 @@ pub fn any_element(precision: Precision) -> Int {
   fraction = sim.one_of([0, -1, near_tie, near_tie]).floor_mod(layout.first_normal())
   Sim.below(2) * layout.sign + exponent * layout.first_normal() + fraction
 }
+
+// Returns seven different elements, from both ends of the type's range and between them.
+pub fn varied_elements(precision: Precision) -> List<Int> {
+  layout = layout_of(precision)
+  one = layout.bias * layout.first_normal()
+  [
+    one,
+    layout.sign + one + 1,
+    1,
+    layout.nearest(1e-5),
+    layout.infinity - 1,
+    layout.sign,
+    layout.sign + layout.infinity + 1,
+  ]
+}

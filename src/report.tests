@@ -15,6 +15,13 @@ test "each count is under its heading, and the totals come last" {
     """
 }
 
+test "the total has the largest error of any tensor" {
+  var rows = List.filled(3, Row { name: "w", from: :f32, to: :f16, tally: Tally { rounded: 1 } })
+  for edit row in rows { row.tally.largest_error = 0.25 }
+  rows[each(0..3)].tally.largest_error = 2.0
+  expect format(rows).lines()[4].words().list().join(" ") == "total - - 3 0 3 0 0 0 2"
+}
+
 test "a name can't forge a line of the report" {
   row = Row { name: "a\ntotal\u{1b}[2K", from: :f32, to: :f16, tally: Tally {} }
   expect format([row]).lines().size == 3
