@@ -22,3 +22,11 @@ test "the longest run, all in one category" {
   expect convert_run(:f32, :f16, max_count, input, edit output)
     == Tally { rounded: max_count, largest_error: F32.epsilon() }
 }
+
+// No proof says that subtracting in f32 gives the exact error, so the model checks that it does.
+test "every 16-bit element matches the model" {
+  (from, to) = (each(Precision.f16, Precision.bf16), each(Precision.all))
+  for high in 0..0x100 {
+    expect_same_as_model(from, to, List.filled_by(0x100, low => 0x100 * high + low))
+  }
+}

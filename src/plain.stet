@@ -1,4 +1,5 @@
 // Converts a run of elements one at a time.
+import ./outcome { category_of, distance }
 import ./precision { Precision, convert }
 import ./tally { Category, Tally, classify, error_of }
 
@@ -28,6 +29,7 @@ pub fn convert_each(
 
   var tally = Tally {}
   for i in 0..count {
+    invariant every k in 0..i { to.load(output, k) == convert(from, to, from.load(input, k)) }
     invariant every category: Category {
       tally.count(category)
         == range_list(0, i).count(k => category_at(from, to, input, k) == category)
@@ -38,8 +40,13 @@ pub fn convert_each(
 
     before = from.decode(from.load(input, i))
     bits = to.encode(before)
+    spec earlier = output
     to.store(edit output, i, bits)
+    prove to.load(output, i) == bits by { cases to }
+    prove every k in 0..i { to.load(output, k) == to.load(earlier, k) } by { cases to }
     after = to.decode(bits)
+    proof outcome.classify_is_right(from, to, from.load(input, i))
+    proof outcome.error_of_is_right(from, to, from.load(input, i))
     prove classify(from, to, before, after) == category_at(from, to, input, i)
     prove error_of(before, after) == error_at(from, to, input, i)
     tally.record(classify(from, to, before, after), error_of(before, after))
@@ -50,10 +57,10 @@ pub fn convert_each(
 
 spec fn category_at(from: Precision, to: Precision, input: [u8], index: Int) -> Category {
   bits = from.load(input, index)
-  classify(from, to, from.decode(bits), to.decode(convert(from, to, bits)))
+  category_of(from, to, bits, convert(from, to, bits))
 }
 
 spec fn error_at(from: Precision, to: Precision, input: [u8], index: Int) -> F32 {
   bits = from.load(input, index)
-  error_of(from.decode(bits), to.decode(convert(from, to, bits)))
+  distance(from, to, bits, convert(from, to, bits))
 }

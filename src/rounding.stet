@@ -6,13 +6,13 @@ import ./precision { Precision, convert }
 
 part rounding_lemmas
 
-table sign_bit(precision: Precision) -> u32 {
+pub table sign_bit(precision: Precision) -> u32 {
   :f32          => 0x8000_0000
   :f16 or :bf16 => 0x8000
 }
 
 // Positive numbers have lower bits than infinity's, and positive NaNs have higher ones.
-table infinity(precision: Precision) -> u32 {
+pub table infinity(precision: Precision) -> u32 {
   :f32  => 0x7f80_0000
   :f16  => 0x7c00
   :bf16 => 0x7f80
@@ -20,7 +20,7 @@ table infinity(precision: Precision) -> u32 {
 
 // The value of a positive element, in units of 2^-149. For infinity it's the power of two that
 // follows the largest number, which is what the standard rounds against to decide an overflow.
-spec fn value(precision: Precision, bits: u32) -> Int {
+pub spec fn value(precision: Precision, bits: u32) -> Int {
   match precision {
     :f32 => scaled(bits / 0x80_0000, bits % 0x80_0000, 0x80_0000, 0)
     :f16 => scaled(bits / 0x400, bits % 0x400, 0x400, 125)

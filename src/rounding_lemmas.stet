@@ -5,7 +5,7 @@ part of rounding
 // The F32 bits of 2^-14, below which a half float is subnormal.
 const smallest_normal_half: u32 = 0x3880_0000
 
-proof fn values_rise(precision: Precision, low: u32, high: u32) {
+pub proof fn values_rise(precision: Precision, low: u32, high: u32) {
   require low <= high <= infinity(precision)
   claim if low < high { value(precision, low) < value(precision, high) }
   decreases high
@@ -16,7 +16,7 @@ proof fn values_rise(precision: Precision, low: u32, high: u32) {
   }
 }
 
-proof fn widening_is_exact(from: Precision, bits: u32) {
+pub proof fn widening_is_exact(from: Precision, bits: u32) {
   require bits <= infinity(from)
 
   spec single = convert(from, :f32, bits)

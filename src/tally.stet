@@ -12,7 +12,7 @@ pub inline fn classify(from: Precision, to: Precision, before: F32, after: F32) 
   claim (result is :subnormal)
     == (before.abs() >= from.smallest_normal and 0.0 < after.abs() < to.smallest_normal)
   claim if result is :exact { before == after or before.is_nan() }
-  claim if result is :rounded { before != after }
+  claim if result is :rounded { before != after and not before.is_nan() }
 
   (was, now) = (before.abs(), after.abs())
   if (was >= from.smallest_normal) & (now > 0.0) & (now < to.smallest_normal) {
@@ -33,6 +33,7 @@ pub inline fn classify(from: Precision, to: Precision, before: F32, after: F32) 
 pub inline fn error_of(before: F32, after: F32) -> F32 {
   claim result >= 0.0
   claim if before.is_finite() and not after.is_nan() { result == (after - before).abs() }
+  claim if before.is_nan() or before == after { result == 0.0 }
 
   distance = (after - before).abs()
   if distance > 0.0 { distance } else { 0.0 }
