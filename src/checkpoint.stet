@@ -1,5 +1,6 @@
 // Converts a checkpoint file a run of elements at a time, so that its size doesn't affect memory.
 import io
+import ./elements { is_cost }
 import ./header { Header, Tensor }
 import ./layout { Damage, prefix_size }
 import ./paired { convert_run, max_count }
@@ -70,6 +71,12 @@ type Buffers {
   output: List<u8> = List.filled(4 * max_count, 0),
 }
 
+// A tensor's bytes in a file whose data begins at `data_start`, as far as the file has them.
+spec fn data_of(contents: [u8], data_start: Int, tensor: Tensor) -> [u8] {
+  start = data_start + tensor.offset
+  contents[start.clamp(0, contents.size)..(start + tensor.byte_length).clamp(0, contents.size)]
+}
+
 fn write_tensor(
   file: io.File,
   data_start: Size,
@@ -78,18 +85,47 @@ fn write_tensor(
   edit buffers: Buffers,
   add: fn([u8]) fails io.Error,
 ) -> Tally {
+  claim never uses files except [files.read, add]
   claim if succeeds { result.total() == tensor.element_count() }
+  claim if succeeds and tensor.precision == to {
+    result.exact == result.total() and result.largest_error == 0.0
+  }
+
+  claim every contents: List<u8> {
+    if succeeds and io.holds(file.name, contents) and tensor.precision != to {
+      is_cost(
+        result,
+        tensor.precision,
+        to,
+        data_of(contents, data_start, tensor),
+        tensor.element_count(),
+      )
+    }
+  }
 
   (from, element_count) = (tensor.precision, Int(tensor.element_count()))
   var tally = Tally {}, first = 0
   while first < element_count {
     // Each element before this run has been counted once.
     invariant tally.total() == first and first <= element_count
+    invariant if from == to { tally.exact == first and tally.largest_error == 0.0 }
+    invariant every contents: List<u8> {
+      if io.holds(file.name, contents) and from != to {
+        is_cost(tally, from, to, data_of(contents, data_start, tensor), first)
+      }
+    }
 
     count = min(max_count, element_count - first)
     edit input = buffers.input[..count * from.width]
     position = data_start + Int(tensor.offset) + first * from.width
     if file.read_at(position, edit input) < input.size { fail file.error(:changed) }
+    prove every contents: List<u8> {
+      if io.holds(file.name, contents) {
+        data = data_of(contents, data_start, tensor)
+        (first + count) * from.width <= data.size
+          and input == data[first * from.width..(first + count) * from.width]
+      }
+    }
 
     // A tensor that keeps its type is copied as it is, which also keeps its NaNs' payloads.
     if from == to {
@@ -97,7 +133,19 @@ fn write_tensor(
       tally.exact += count
     } else {
       edit output = buffers.output[..count * to.width]
-      tally = tally.plus(convert_run(from, to, count, input, edit output))
+      cost = convert_run(from, to, count, input, edit output)
+      spec earlier = tally
+      tally = tally.plus(cost)
+      prove every contents: List<u8> {
+        if io.holds(file.name, contents) {
+          is_cost(tally, from, to, data_of(contents, data_start, tensor), first + count)
+        }
+      } by {
+        data = data_of(contents, data_start, tensor)
+        elements.slice_is_a_run(from, data, first, count, input)
+        elements.costs_add_up(from, to, data, first, count, input, earlier, cost, tally)
+      }
+
       add(output)
     }
 

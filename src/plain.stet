@@ -1,5 +1,6 @@
 // Converts a run of elements one at a time.
-import ./outcome { category_of, distance }
+import ./elements { category_at, error_at, is_cost }
+import ./outcome
 import ./precision { Precision, convert }
 import ./tally { Category, Tally, classify, error_of }
 
@@ -14,18 +15,8 @@ pub fn convert_each(
   require input.size == count * from.width, output.size == count * to.width
 
   claim every i in 0..count { to.load(output, i) == convert(from, to, from.load(input, i)) }
-
-  // Each element is counted once, in its own category.
   claim result.total() == count
-  claim every category: Category {
-    result.count(category)
-      == range_list(0, count).count(i => category_at(from, to, input, i) == category)
-  }
-
-  // No element moved further than the largest error, and one moved that far.
-  claim every i in 0..count { error_at(from, to, input, i) <= result.largest_error }
-  claim result.largest_error == 0.0
-    or any i in 0..count { error_at(from, to, input, i) == result.largest_error }
+  claim is_cost(result, from, to, input, count)
 
   var tally = Tally {}
   for i in 0..count {
@@ -36,6 +27,8 @@ pub fn convert_each(
     }
 
     invariant every k in 0..i { error_at(from, to, input, k) <= tally.largest_error }
+    invariant tally.largest_error == 0.0
+      or any k in 0..i { error_at(from, to, input, k) == tally.largest_error }
     invariant tally.largest_error >= 0.0
 
     before = from.decode(from.load(input, i))
@@ -45,6 +38,7 @@ pub fn convert_each(
     prove to.load(output, i) == bits by { cases to }
     prove every k in 0..i { to.load(output, k) == to.load(earlier, k) } by { cases to }
     after = to.decode(bits)
+    proof elements.load_is_little_endian(from, input, i)
     proof outcome.classify_is_right(from, to, from.load(input, i))
     proof outcome.error_of_is_right(from, to, from.load(input, i))
     prove classify(from, to, before, after) == category_at(from, to, input, i)
@@ -53,14 +47,4 @@ pub fn convert_each(
   }
 
   tally
-}
-
-spec fn category_at(from: Precision, to: Precision, input: [u8], index: Int) -> Category {
-  bits = from.load(input, index)
-  category_of(from, to, bits, convert(from, to, bits))
-}
-
-spec fn error_at(from: Precision, to: Precision, input: [u8], index: Int) -> F32 {
-  bits = from.load(input, index)
-  distance(from, to, bits, convert(from, to, bits))
 }

@@ -72,10 +72,13 @@ pub fn Tally.record(edit self, category: Category, error: F32) {
   @largest_error = max(@largest_error, error)
 }
 
+pub spec fn Tally.is_sum_of(self, a: Tally, b: Tally) -> Bool {
+  (every category: Category { @count(category) == a.count(category) + b.count(category) })
+    and identical(@largest_error, max(a.largest_error, b.largest_error))
+}
+
 pub fn Tally.plus(self, other: Tally) -> Tally {
-  claim every category: Category {
-    result.count(category) == @count(category) + other.count(category)
-  }
+  claim result.is_sum_of(self, other)
 
   Tally {
     exact: @exact + other.exact,
