@@ -1,12 +1,13 @@
 // Converts a checkpoint file a run of elements at a time, so that its size doesn't affect memory.
 import io
-import ./elements { is_cost }
+import ./elements { is_converted, is_cost }
 import ./header { Header, Tensor }
 import ./layout { Damage, prefix_size }
 import ./paired { convert_run, max_count }
 import ./precision { Precision }
 import ./report { Row }
 import ./tally { Tally }
+import ./written { Written }
 
 // Saves a copy in which each tensor has the type that's chosen for it, and returns what that cost.
 // If it fails, whatever was at `output` is left as it was.
@@ -27,11 +28,12 @@ fn write_copy(
 ) -> List<Row> {
   (original, data_start) = read_header(file)
   targets = original.tensors.map(choose)
-  add(layout.encode(retyped(original, targets).tensors))
+  var written = Written()
+  written.write(layout.encode(retyped(original, targets).tensors), add)
 
   var rows = List<Row>(), buffers = Buffers {}
   for i, tensor in original.tensors {
-    tally = write_tensor(file, data_start, tensor, targets[i], edit buffers, add)
+    tally = write_tensor(file, data_start, tensor, targets[i], edit buffers, edit written, add)
     rows.push(Row { name: tensor.name, from: tensor.precision, to: targets[i], tally })
   }
 
@@ -77,41 +79,67 @@ spec fn data_of(contents: [u8], data_start: Int, tensor: Tensor) -> [u8] {
   contents[start.clamp(0, contents.size)..(start + tensor.byte_length).clamp(0, contents.size)]
 }
 
+// Whether `output` is the copy of the first `count` elements of `input`, and `tally` is its cost.
+spec fn is_copied(
+  output: [u8],
+  tally: Tally,
+  from: Precision,
+  to: Precision,
+  input: [u8],
+  count: Int,
+) -> Bool {
+  if from == to {
+    output.size == count * to.width
+      and output.is_prefix_of(input)
+      and tally.exact == count
+      and tally.total() == count
+      and tally.largest_error == 0.0
+  } else {
+    is_converted(output, from, to, input, count) and is_cost(tally, from, to, input, count)
+  }
+}
+
 fn write_tensor(
   file: io.File,
   data_start: Size,
   tensor: Tensor,
   to: Precision,
   edit buffers: Buffers,
+  edit written: Written,
   add: fn([u8]) fails io.Error,
 ) -> Tally {
+  spec start = old written.bytes.size
   claim never uses files except [files.read, add]
   claim if succeeds { result.total() == tensor.element_count() }
-  claim if succeeds and tensor.precision == to {
-    result.exact == result.total() and result.largest_error == 0.0
+  claim if succeeds {
+    (old written.bytes).is_prefix_of(written.bytes)
+      and written.bytes.size == start + tensor.element_count() * to.width
   }
 
   claim every contents: List<u8> {
-    if succeeds and io.holds(file.name, contents) and tensor.precision != to {
-      is_cost(
-        result,
-        tensor.precision,
-        to,
-        data_of(contents, data_start, tensor),
-        tensor.element_count(),
-      )
+    if succeeds and io.holds(file.name, contents) {
+      data = data_of(contents, data_start, tensor)
+      is_copied(written.bytes[start..], result, tensor.precision, to, data, tensor.element_count())
     }
   }
 
   (from, element_count) = (tensor.precision, Int(tensor.element_count()))
   var tally = Tally {}, first = 0
   while first < element_count {
-    // Each element before this run has been counted once.
+    // Each element before this run has been counted once, and written once.
     invariant tally.total() == first and first <= element_count
-    invariant if from == to { tally.exact == first and tally.largest_error == 0.0 }
+    invariant (old written.bytes).is_prefix_of(written.bytes)
+      and written.bytes.size == start + first * to.width
     invariant every contents: List<u8> {
-      if io.holds(file.name, contents) and from != to {
-        is_cost(tally, from, to, data_of(contents, data_start, tensor), first)
+      if io.holds(file.name, contents) {
+        is_copied(
+          written.bytes[start..],
+          tally,
+          from,
+          to,
+          data_of(contents, data_start, tensor),
+          first,
+        )
       }
     }
 
@@ -128,25 +156,29 @@ fn write_tensor(
     }
 
     // A tensor that keeps its type is copied as it is, which also keeps its NaNs' payloads.
+    spec earlier = written.bytes[start..]
     if from == to {
-      add(input)
+      written.write(input, add)
       tally.exact += count
+      prove written.bytes[start..] == earlier + input
     } else {
       edit output = buffers.output[..count * to.width]
       cost = convert_run(from, to, count, input, edit output)
-      spec earlier = tally
-      tally = tally.plus(cost)
+      written.write(output, add)
+      prove written.bytes[start..] == earlier + output
       prove every contents: List<u8> {
         if io.holds(file.name, contents) {
-          is_cost(tally, from, to, data_of(contents, data_start, tensor), first + count)
+          data = data_of(contents, data_start, tensor)
+          is_copied(written.bytes[start..], tally.plus(cost), from, to, data, first + count)
         }
       } by {
         data = data_of(contents, data_start, tensor)
         elements.slice_is_a_run(from, data, first, count, input)
-        elements.costs_add_up(from, to, data, first, count, input, earlier, cost, tally)
+        elements.runs_join_up(from, to, data, first, count, input, earlier, output)
+        elements.costs_add_up(from, to, data, first, count, input, tally, cost, tally.plus(cost))
       }
 
-      add(output)
+      tally = tally.plus(cost)
     }
 
     first += count

@@ -1,4 +1,5 @@
-// What the report has to say about a tensor's data, or a run of it. The program runs none of this.
+// What a tensor's data, or a run of it, has to become, and what the report has to say about that.
+// The program runs none of this.
 import ./outcome { category_of, distance }
 import ./precision { Precision, convert }
 import ./tally { Category, Tally }
@@ -18,6 +19,21 @@ pub spec fn element(precision: Precision, data: [u8], index: Int) -> u32 {
 
 spec fn pair_at(data: [u8], at: Int) -> Int {
   if 0 <= at < data.size - 1 { data[at] + 0x100 * data[at + 1] } else { 0 }
+}
+
+// Whether `output` is the first `count` elements of `input` in their new type, and nothing more.
+pub spec fn is_converted(
+  output: [u8],
+  from: Precision,
+  to: Precision,
+  input: [u8],
+  count: Int,
+) -> Bool {
+  opaque
+
+  output.size == count * to.width and every i in 0..count {
+    element(to, output, i) == convert(from, to, element(from, input, i))
+  }
 }
 
 pub spec fn category_at(from: Precision, to: Precision, input: [u8], index: Int) -> Category {
@@ -62,6 +78,28 @@ pub proof fn slice_is_a_run(precision: Precision, data: [u8], first: Int, count:
   require 0 <= first, 0 <= count, (first + count) * precision.width <= data.size
   require run == data[first * precision.width..(first + count) * precision.width]
   claim is_run(precision, data, first, count, run) by { cases precision }
+}
+
+pub proof fn runs_join_up(
+  from: Precision,
+  to: Precision,
+  input: [u8],
+  first: Int,
+  count: Int,
+  run: [u8],
+  earlier: [u8],
+  added: [u8],
+) {
+  require 0 <= first, 0 <= count, is_run(from, input, first, count, run)
+  require is_converted(earlier, from, to, input, first), is_converted(added, from, to, run, count)
+  claim is_converted(earlier + added, from, to, input, first + count)
+
+  slice_is_a_run(to, earlier + added, 0, first, earlier)
+  slice_is_a_run(to, earlier + added, first, count, added)
+  prove every i in first..first + count {
+    element(to, earlier + added, i) == element(to, added, i - first)
+      and element(from, input, i) == element(from, run, i - first)
+  }
 }
 
 pub proof fn costs_add_up(

@@ -1,5 +1,5 @@
 // Converts a run of elements one at a time.
-import ./elements { category_at, error_at, is_cost }
+import ./elements { category_at, element, error_at, is_converted, is_cost }
 import ./outcome
 import ./precision { Precision, convert }
 import ./tally { Category, Tally, classify, error_of }
@@ -14,7 +14,7 @@ pub fn convert_each(
 ) -> Tally {
   require input.size == count * from.width, output.size == count * to.width
 
-  claim every i in 0..count { to.load(output, i) == convert(from, to, from.load(input, i)) }
+  claim is_converted(output, from, to, input, count)
   claim result.total() == count
   claim is_cost(result, from, to, input, count)
 
@@ -44,6 +44,13 @@ pub fn convert_each(
     prove classify(from, to, before, after) == category_at(from, to, input, i)
     prove error_of(before, after) == error_at(from, to, input, i)
     tally.record(classify(from, to, before, after), error_of(before, after))
+  }
+
+  prove every i in 0..count {
+    element(to, output, i) == convert(from, to, element(from, input, i))
+  } by {
+    elements.load_is_little_endian(from, input, i)
+    elements.load_is_little_endian(to, output, i)
   }
 
   tally
