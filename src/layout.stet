@@ -10,6 +10,9 @@
 must not panic
 
 import cursor { Cursor }
+import ./format {
+  entries_bytes, entry_bytes, header_bytes, name_bytes, number_bytes, prefix_bytes, shape_bytes,
+}
 import ./header { Tensor }
 import ./precision { Precision }
 
@@ -36,19 +39,43 @@ table type_code(precision: Precision) -> u8 {
   :bf16 => 3
 }
 
+// Each reader claims that it only accepts the format's bytes for what it returns, and that it
+// accepts all of those.
+
 // Takes a file's first `prefix_size` bytes, or all of a shorter one, and returns its entries' size.
 pub fn decode_prefix(prefix: [u8], file_size: Size) -> Size fails Damage {
-  claim if succeeds { prefix_size + result <= file_size }
+  claim if succeeds {
+    prefix_size + result <= file_size and prefix_bytes(result).is_prefix_of(prefix)
+  }
+
+  claim every entries_size: Size {
+    if prefix == prefix_bytes(entries_size) and prefix_size + entries_size <= file_size {
+      succeeds and result == entries_size
+    }
+  }
 
   if not prefix.starts_with(magic) { fail :not_a_checkpoint }
   size = prefix.le64(magic.size) else fail :truncated
+  proof number_is_loaded(prefix, magic.size)
   if file_size < prefix_size or size > file_size - prefix_size { fail :truncated }
   Int(size)
 }
 
 pub fn decode_entries(entries: [u8]) -> List<Tensor> fails Damage {
+  claim if succeeds { entries == entries_bytes(result) }
+  claim every written: List<Tensor> {
+    if entries == entries_bytes(written) { succeeds and result == written }
+  }
+
   var input = cursor.new(entries), tensors = List<Tensor>()
   while not input.is_at_end() {
+    invariant entries == entries_bytes(tensors) + input.rest
+    invariant every written: List<Tensor> {
+      if entries == entries_bytes(written) {
+        tensors.is_prefix_of(written) and input.rest == entries_bytes(written[tensors.size..])
+      }
+    }
+
     tensors.push(decode_entry(edit input) catch cursor.Error(_) { fail :entry_too_long })
   }
 
@@ -56,32 +83,114 @@ pub fn decode_entries(entries: [u8]) -> List<Tensor> fails Damage {
 }
 
 fn decode_entry(edit input: Cursor) -> Tensor {
-  name_size = Size.of(input.le64()) else fail Damage.entry_too_long
-  name = input.bytes(name_size).utf8() else fail Damage.name_not_utf8
+  claim if succeeds { old input.rest == entry_bytes(result) + input.rest }
+  claim every tensor: Tensor {
+    if entry_bytes(tensor).is_prefix_of(old input.rest) { succeeds and result == tensor }
+  }
+
+  name = decode_name(edit input)
   code = input.u8()
   precision =
     Precision.all.first_where(each => type_code(each) == code) else fail Damage.unknown_type(code)
+  shape = decode_shape(edit input)
+  offset = decode_number(edit input)
+  byte_length = decode_number(edit input)
+  Tensor { name, precision, shape, offset, byte_length }
+}
+
+fn decode_name(edit input: Cursor) -> Text {
+  claim if succeeds { old input.rest == name_bytes(result) + input.rest }
+  claim every name: Text {
+    if name_bytes(name).is_prefix_of(old input.rest) { succeeds and result == name }
+  }
+
+  size = Size.of(decode_number(edit input)) else fail Damage.entry_too_long
+  input.bytes(size).utf8() else fail Damage.name_not_utf8
+}
+
+fn decode_shape(edit input: Cursor) -> List<u64> {
+  claim if succeeds { old input.rest == shape_bytes(result) + input.rest }
+  claim every written: List<u64> {
+    if shape_bytes(written).is_prefix_of(old input.rest) { succeeds and result == written }
+  }
 
   // The shape grows only as it's read, so a false count can't use up memory.
   var shape = List<u64>()
-  for _ in 0..input.le64() { shape.push(input.le64()) }
-  offset = input.le64()
-  byte_length = input.le64()
-  Tensor { name, precision, shape, offset, byte_length }
+  count = decode_number(edit input)
+  for i in 0..count {
+    invariant shape.size == i
+    invariant old input.rest
+      == number_bytes(count) + shape.flat_map(extent => number_bytes(extent)) + input.rest
+    invariant every written: List<u64> {
+      if shape_bytes(written).is_prefix_of(old input.rest) {
+        count == written.size and shape == written[..i]
+      }
+    }
+
+    shape.push(decode_number(edit input))
+  }
+
+  shape
+}
+
+fn decode_number(edit input: Cursor) -> u64 {
+  claim if succeeds { old input.rest == number_bytes(result) + input.rest }
+  claim every number: u64 {
+    if number_bytes(number).is_prefix_of(old input.rest) { succeeds and result == number }
+  }
+
+  proof if input.rest.size >= 8 { number_is_loaded(input.rest, 0) }
+  input.le64()
+}
+
+proof fn number_is_loaded(bytes: [u8], at: Size) {
+  require at + 8 <= bytes.size
+  claim bytes[at..at + 8] == number_bytes(bytes.load_le64(at))
+  claim every number: u64 {
+    if bytes[at..at + 8] == number_bytes(number) { bytes.load_le64(at) == number }
+  }
 }
 
 // Returns all that comes before the data.
 pub fn encode(tensors: [Tensor]) -> List<u8> {
+  claim result == header_bytes(tensors)
+
   var entries = List<u8>()
-  for tensor in tensors {
-    entries.put_le64(u64(tensor.name.size))
-    entries.extend(tensor.name)
-    entries.push(type_code(tensor.precision))
-    entries.put_le64(u64(tensor.shape.size))
-    for extent in tensor.shape { entries.put_le64(extent) }
-    entries.put_le64(tensor.offset)
-    entries.put_le64(tensor.byte_length)
+  for i, tensor in tensors {
+    invariant entries == entries_bytes(tensors[..i])
+
+    put_entry(edit entries, tensor)
   }
 
+  prove u64(entries.size).le_bytes()[..] == number_bytes(entries.size)
   concat([magic, u64(entries.size).le_bytes(), entries])
+}
+
+fn put_entry(edit output: List<u8>, tensor: Tensor) {
+  claim output == old output + entry_bytes(tensor)
+
+  put_number(edit output, u64(tensor.name.size))
+  output.extend(tensor.name)
+  output.push(type_code(tensor.precision))
+  put_shape(edit output, tensor.shape)
+  put_number(edit output, tensor.offset)
+  put_number(edit output, tensor.byte_length)
+}
+
+fn put_shape(edit output: List<u8>, shape: [u64]) {
+  claim output == old output + shape_bytes(shape)
+
+  put_number(edit output, u64(shape.size))
+  for i, extent in shape {
+    invariant output
+      == old output + number_bytes(shape.size) + shape[..i].flat_map(each => number_bytes(each))
+
+    put_number(edit output, extent)
+  }
+}
+
+fn put_number(edit output: List<u8>, number: u64) {
+  claim output == old output + number_bytes(number)
+
+  output.put_le64(number)
 }
