@@ -1,6 +1,8 @@
 // Converts a checkpoint file a run of elements at a time, so that its size doesn't affect memory.
 import io
-import ./elements { is_converted, is_cost }
+import ./elements
+import ./faithful { data_of, end_of, is_checkpoint, is_copied, is_faithful, is_packed, is_row_true }
+import ./format { header_bytes }
 import ./header { Header, Tensor }
 import ./layout { Damage, prefix_size }
 import ./paired { convert_run, max_count }
@@ -15,7 +17,10 @@ pub fn convert(input: Path, output: Path, choose: fn(Tensor) -> Precision) -> Li
   file = io.open(input)
   var rows = List<Row>()
   io.save_with(output, add => {
-    rows = file.fail_if_changed(() => write_copy(file, choose, add))
+    rows = file.fail_if_changed(() => {
+      var written = Written()
+      write_copy(file, choose, edit written, add)
+    })
   })
 
   rows
@@ -24,17 +29,64 @@ pub fn convert(input: Path, output: Path, choose: fn(Tensor) -> Precision) -> Li
 fn write_copy(
   file: io.File,
   choose: fn(Tensor) -> Precision,
+  edit written: Written,
   add: fn([u8]) fails io.Error,
 ) -> List<Row> {
+  proved require written.bytes.is_empty()
+  claim never uses files except [files.read, add]
+  claim every contents: List<u8> {
+    if succeeds and io.holds(file.name, contents) {
+      any originals: List<Tensor> {
+        any copies: List<Tensor> {
+          is_faithful(contents, originals, written.bytes, copies, result)
+            and every i in 0..result.size { result[i].to == choose(originals[i]) }
+        }
+      }
+    }
+  }
+
   (original, data_start) = read_header(file)
   targets = original.tensors.map(choose)
-  var written = Written()
-  written.write(layout.encode(retyped(original, targets).tensors), add)
+  copies = retyped(original, targets).tensors
+  written.write(layout.encode(copies), add)
 
+  spec copy_start = header_bytes(copies).size
   var rows = List<Row>(), buffers = Buffers {}
   for i, tensor in original.tensors {
+    // The copy has its header and the earlier tensors, each in the place that the header gives.
+    invariant rows.size == i and header_bytes(copies).is_prefix_of(written.bytes)
+    invariant written.bytes.size == copy_start + end_of(copies, i)
+    invariant every k in 0..i {
+      end_of(copies, k + 1) <= end_of(copies, i) and rows[k].to == targets[k]
+    }
+
+    invariant every contents: List<u8> {
+      if io.holds(file.name, contents) {
+        is_checkpoint(contents, original.tensors)
+          and data_start == header_bytes(original.tensors).size
+          and every k in 0..i {
+            input = data_of(contents, data_start, original.tensors[k])
+            output = data_of(written.bytes, copy_start, copies[k])
+            is_row_true(rows[k], original.tensors[k], input, copies[k], output)
+          }
+      }
+    }
+
+    spec earlier = written.bytes
     tally = write_tensor(file, data_start, tensor, targets[i], edit buffers, edit written, add)
     rows.push(Row { name: tensor.name, from: tensor.precision, to: targets[i], tally })
+    prove tensor.element_count() == header.product(tensor.shape)
+    prove written.bytes.size == earlier.size + copies[i].byte_length
+    prove data_of(written.bytes, copy_start, copies[i]) == written.bytes[earlier.size..]
+    prove every k in 0..i {
+      data_of(written.bytes, copy_start, copies[k]) == data_of(earlier, copy_start, copies[k])
+    }
+  }
+
+  prove every contents: List<u8> {
+    if io.holds(file.name, contents) {
+      is_faithful(contents, original.tensors, written.bytes, copies, rows)
+    }
   }
 
   rows
@@ -42,6 +94,13 @@ fn write_copy(
 
 // Returns the header, and where the data starts.
 fn read_header(file: io.File) -> (Header, Size) {
+  claim never uses files except [files.read]
+  claim every contents: List<u8> {
+    if succeeds and io.holds(file.name, contents) {
+      is_checkpoint(contents, result.0.tensors) and result.1 == header_bytes(result.0.tensors).size
+    }
+  }
+
   file_size = file.size()
   prefix = file.read_exact(0, min(prefix_size, file_size)) else fail file.error(:changed)
   entries_size = layout.decode_prefix(prefix, file_size)
@@ -54,9 +113,22 @@ fn read_header(file: io.File) -> (Header, Size) {
 // header's order, with no gaps.
 fn retyped(original: Header, targets: [Precision]) -> Header {
   require targets.size == original.tensors.size
+  claim result.tensors.size == targets.size and is_packed(result.tensors, result.data_size)
+  claim every i in 0..targets.size {
+    result.tensors[i].name == original.tensors[i].name
+      and result.tensors[i].shape == original.tensors[i].shape
+      and result.tensors[i].precision == targets[i]
+  }
 
   var tensors = List<Tensor>(), offset = u64(0)
   for i, tensor in original.tensors {
+    invariant tensors.size == i and is_packed(tensors, offset)
+    invariant every k in 0..i {
+      tensors[k].name == original.tensors[k].name
+        and tensors[k].shape == original.tensors[k].shape
+        and tensors[k].precision == targets[k]
+    }
+
     byte_length = tensor.element_count() * u64(targets[i].width)
     tensors.push(Tensor { ..tensor, precision: targets[i], offset, byte_length })
     offset += byte_length
@@ -71,32 +143,6 @@ fn retyped(original: Header, targets: [Precision]) -> Header {
 type Buffers {
   input: List<u8> = List.filled(4 * max_count, 0),
   output: List<u8> = List.filled(4 * max_count, 0),
-}
-
-// A tensor's bytes in a file whose data begins at `data_start`, as far as the file has them.
-spec fn data_of(contents: [u8], data_start: Int, tensor: Tensor) -> [u8] {
-  start = data_start + tensor.offset
-  contents[start.clamp(0, contents.size)..(start + tensor.byte_length).clamp(0, contents.size)]
-}
-
-// Whether `output` is the copy of the first `count` elements of `input`, and `tally` is its cost.
-spec fn is_copied(
-  output: [u8],
-  tally: Tally,
-  from: Precision,
-  to: Precision,
-  input: [u8],
-  count: Int,
-) -> Bool {
-  if from == to {
-    output.size == count * to.width
-      and output.is_prefix_of(input)
-      and tally.exact == count
-      and tally.total() == count
-      and tally.largest_error == 0.0
-  } else {
-    is_converted(output, from, to, input, count) and is_cost(tally, from, to, input, count)
-  }
 }
 
 fn write_tensor(

@@ -29,7 +29,7 @@ Refusal is Shown {
   }
 }
 
-spec fn is_sound(tensors: [Tensor], data_size: Int) -> Bool {
+pub spec fn is_sound(tensors: [Tensor], data_size: Int) -> Bool {
   (every tensor in tensors {
     product(tensor.shape) * tensor.precision.width == tensor.byte_length
   })
@@ -39,7 +39,7 @@ spec fn is_sound(tensors: [Tensor], data_size: Int) -> Bool {
     }
 }
 
-spec fn product(shape: [u64]) -> Int {
+pub spec fn product(shape: [u64]) -> Int {
   claim result >= 0
 
   last = shape.last() else return 1

@@ -1,0 +1,96 @@
+// What a whole copy and its report have to be. The program runs none of this.
+import ./elements { is_converted, is_cost }
+import ./format { header_bytes }
+import ./header { Tensor, is_sound, product }
+import ./precision { Precision }
+import ./report { Row }
+import ./tally { Tally }
+
+// Whether a file begins with a header that lists these tensors, and that meets the rules.
+pub spec fn is_checkpoint(file: [u8], tensors: [Tensor]) -> Bool {
+  header_bytes(tensors).is_prefix_of(file)
+    and is_sound(tensors, file.size - header_bytes(tensors).size)
+}
+
+// Whether `output` is a checkpoint with the tensors of `input` and nothing else, and `rows` tell
+// the truth about it. `originals` and `copies` are what their headers list.
+pub spec fn is_faithful(
+  input: [u8],
+  originals: [Tensor],
+  output: [u8],
+  copies: [Tensor],
+  rows: [Row],
+) -> Bool {
+  (input_start, output_start) = (header_bytes(originals).size, header_bytes(copies).size)
+  is_checkpoint(input, originals)
+    and is_checkpoint(output, copies)
+    and copies.size == originals.size
+    and rows.size == originals.size
+    and is_packed(copies, output.size - output_start)
+    and every i in 0..rows.size {
+      is_row_true(
+        rows[i],
+        originals[i],
+        data_of(input, input_start, originals[i]),
+        copies[i],
+        data_of(output, output_start, copies[i]),
+      )
+    }
+}
+
+pub spec fn is_row_true(
+  row: Row,
+  original: Tensor,
+  input: [u8],
+  copied: Tensor,
+  output: [u8],
+) -> Bool {
+  opaque
+
+  count = product(original.shape)
+  copied.name == original.name
+    and copied.shape == original.shape
+    and row.name == original.name
+    and row.from == original.precision
+    and row.to == copied.precision
+    and row.tally.total() == count
+    and is_copied(output, row.tally, row.from, row.to, input, count)
+}
+
+// Whether the data is in the header's order, with nothing between the tensors or after them.
+pub spec fn is_packed(tensors: [Tensor], data_size: Int) -> Bool {
+  data_size == end_of(tensors, tensors.size)
+    and every i in 0..tensors.size { tensors[i].offset == end_of(tensors, i) }
+}
+
+// Where the data of the first `count` tensors ends, if they're in order.
+pub spec fn end_of(tensors: [Tensor], count: Int) -> Int {
+  last = tensors.get(count - 1) else return 0
+  last.offset + last.byte_length
+}
+
+// A tensor's bytes in a file whose data begins at `data_start`, as far as the file has them.
+pub spec fn data_of(contents: [u8], data_start: Int, tensor: Tensor) -> [u8] {
+  start = data_start + tensor.offset
+  contents[start.clamp(0, contents.size)..(start + tensor.byte_length).clamp(0, contents.size)]
+}
+
+// Whether `output` is the copy of the first `count` elements of `input`, and `tally` is its cost.
+pub spec fn is_copied(
+  output: [u8],
+  tally: Tally,
+  from: Precision,
+  to: Precision,
+  input: [u8],
+  count: Int,
+) -> Bool {
+  if from == to {
+    output.size == count * to.width
+      and output.is_prefix_of(input)
+      and tally.exact == count
+      and tally.total() == count
+      and tally.largest_error == 0.0
+  } else {
+    is_converted(output, from, to, input, count) and is_cost(tally, from, to, input, count)
+  }
+}
