@@ -45,6 +45,15 @@ fn write_copy(
     }
   }
 
+  // A good checkpoint is never refused.
+  claim every contents: List<u8> {
+    every tensors: List<Tensor> {
+      if io.holds(file.name, contents) and is_checkpoint(contents, tensors) {
+        succeeds or has_a_read_failed() or Written.write failed _
+      }
+    }
+  }
+
   (original, data_start) = read_header(file)
   targets = original.tensors.map(choose)
   copies = retyped(original, targets).tensors
@@ -92,12 +101,24 @@ fn write_copy(
   rows
 }
 
+spec fn has_a_read_failed() -> Bool {
+  io.File.size failed _ or io.File.read_exact failed _ or io.File.read_at failed _
+}
+
 // Returns the header, and where the data starts.
 fn read_header(file: io.File) -> (Header, Size) {
   claim never uses files except [files.read]
   claim every contents: List<u8> {
     if succeeds and io.holds(file.name, contents) {
       is_checkpoint(contents, result.0.tensors) and result.1 == header_bytes(result.0.tensors).size
+    }
+  }
+
+  claim every contents: List<u8> {
+    every tensors: List<Tensor> {
+      if io.holds(file.name, contents) and is_checkpoint(contents, tensors) {
+        succeeds or has_a_read_failed()
+      }
     }
   }
 
@@ -113,6 +134,7 @@ fn read_header(file: io.File) -> (Header, Size) {
 // header's order, with no gaps.
 fn retyped(original: Header, targets: [Precision]) -> Header {
   require targets.size == original.tensors.size
+  claim Header.check never failed
   claim result.tensors.size == targets.size and is_packed(result.tensors, result.data_size)
   claim every i in 0..targets.size {
     result.tensors[i].name == original.tensors[i].name
@@ -129,6 +151,9 @@ fn retyped(original: Header, targets: [Precision]) -> Header {
         and tensors[k].precision == targets[k]
     }
 
+    invariant header.is_sound(tensors, offset)
+
+    prove tensor.element_count() == header.product(tensor.shape)
     byte_length = tensor.element_count() * u64(targets[i].width)
     tensors.push(Tensor { ..tensor, precision: targets[i], offset, byte_length })
     offset += byte_length
@@ -166,6 +191,13 @@ fn write_tensor(
     if succeeds and io.holds(file.name, contents) {
       data = data_of(contents, data_start, tensor)
       is_copied(written.bytes[start..], result, tensor.precision, to, data, tensor.element_count())
+    }
+  }
+
+  claim every contents: List<u8> {
+    if io.holds(file.name, contents)
+        and data_start + tensor.offset + tensor.byte_length <= contents.size {
+      succeeds or has_a_read_failed() or Written.write failed _
     }
   }
 
