@@ -14,6 +14,18 @@ import ./written { Written }
 // Saves a copy in which each tensor has the type that's chosen for it, and returns what that cost.
 // If it fails, whatever was at `output` is left as it was.
 pub fn convert(input: Path, output: Path, choose: fn(Tensor) -> Precision) -> List<Row> {
+  claim never uses files except [files.read, io.save_with]
+  claim before io.save_with(path, _, _) { path == output }
+  claim before write_copy(source, _, _, _) { source.name == input.display() }
+
+  // The rows are those of the copy that was saved.
+  claim if succeeds {
+    io.save_with returned _
+      and write_copy never failed
+      and last write_copy returned rows
+      and identical(rows, result)
+  }
+
   file = io.open(input)
   var rows = List<Row>()
   io.save_with(output, add => {

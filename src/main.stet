@@ -10,6 +10,13 @@ import ./layout
 import ./precision { Precision }
 import ./report
 
+// The copy is the only file that's ever written, and it's never the original.
+claim never uses files except [files.read, checkpoint.convert]
+
+claim before checkpoint.convert(original, target, _) {
+  io.is_same_file(original, target) returned false
+}
+
 // Copies a checkpoint with its tensors in another type, and reports what that cost.
 data Options {
   input: cli.File,
@@ -32,10 +39,6 @@ fn complain(exit_code: u8, message: Str) -> u8 {
 }
 
 fn run(options: Options) -> u8 {
-  claim before checkpoint.convert(original, target, _) {
-    io.is_same_file(original, target) returned false
-  }
-
   (input, output) = (options.input.path(), options.output.path())
   if io.is_same_file(input, output) {
     return complain(exit_trouble, "the copy would replace the original")

@@ -226,6 +226,51 @@ test "a kill, a power cut or a failing disk never leaves half a copy" with scena
   })
 }
 
+// The new input has the same header and size, or is cut short.
+test "an input that changes during the run is never mixed with the new one" with scenarios {
+  tensors = [vector("a", :f32, 0, 1), vector("b", :f32, 4, 1)]
+  (ones, twos) = (model.data_of(:f32, [0x3f80_0000; 2]), model.data_of(:f32, [0x4000_0000; 2]))
+  halves = [vector("a", :f16, 0, 1), vector("b", :f16, 2, 1)]
+  is_cut_short = each(false, true)
+
+  // What each run did, in the order of the file operation before which its input changed.
+  var outcomes = List<Text>()
+  with_input([], () => {
+    for operation in 1..100 {
+      write_file("in", file_of(tensors, ones))
+      write_file("out", "earlier")
+      (result, change) = sim.pause_at_file_operation(
+        operation,
+        1m,
+        () => run_command("in out --to f16"),
+        _ => {
+          scenarios.wait(1s)
+          write_file("in", file_of(tensors, if is_cut_short { twos[..7] } else { twos }))
+        },
+      )
+
+      if change is none { break }
+      output = read_file_bytes("out") else panic("the output exists")
+      if result.exit_code != 0 {
+        expect output == "earlier".bytes
+        outcomes.push(result.stderr)
+      } else if output == file_of(halves, model.data_of(:f16, [0x4000; 2])) {
+        outcomes.push("new")
+      } else {
+        expect output == file_of(halves, model.data_of(:f16, [0x3c00; 2]))
+        outcomes.push("old")
+      }
+    }
+  })
+
+  outcomes.dedup()
+  expect outcomes == [
+    if is_cut_short { "tensorconv: in: tensor 'b' runs past the end of the file\n" } else { "new" },
+    "tensorconv: in: it has changed since it was read\n",
+    "old",
+  ]
+}
+
 test "two runs with one output act as if one ran after the other" with scenarios {
   with_input(sample(), () => check_concurrent("in out --to f16", "in out --to bf16"))
 }
