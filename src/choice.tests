@@ -24,6 +24,12 @@ test "a pattern has to match the whole name, and other tensors keep their type" 
   expect choice.type_for(named(each("norm1", "a.norm", "Norm", "w0", "ab"))) == :f32
 }
 
+test "a question mark is one character, however many bytes it has" {
+  choice = choice_of(["w?=f16"], none)
+  expect choice.type_for(named(each("w1", "wé", "w重"))) == :f16
+  expect choice.type_for(named(each("w", "w12"))) == :f32
+}
+
 test "a rule is unused if it matches nothing, or an earlier one always wins" {
   choice = choice_of(["a*=f16", "ab=f32", "typo=f32", "*=bf16"], none)
   expect choice.unused_rules(["ab", "c"]).map(rule => "{rule}") == ["ab=f32", "typo=f32"]

@@ -80,6 +80,25 @@ test "a pattern overrides --to" with scenarios {
   })
 }
 
+test "empty and repeated names, odd shapes and trailing bytes" with scenarios {
+  scalar = Tensor { ..vector("", :f32, 0, 1), shape: [] }
+  empty = Tensor { ..vector("", :f32, 2, 0), shape: [u64.max_value(), 0] }
+  with_input(file_of([scalar, empty], [0, 0, 0x80, 0x3f, 0xee]), () => {
+    expect run_command("in out --to f16").exit_code == 0
+    expect read_file_bytes("out") == file_of(
+      [Tensor { ..scalar, precision: :f16, byte_length: 2 }, Tensor { ..empty, precision: :f16 }],
+      [0, 0x3c],
+    )
+  })
+}
+
+test "a checkpoint with no tensors" with scenarios {
+  with_input(file_of([], []), () => {
+    expect run_command("in out --to f16") == CommandResult { stdout: report.format([]) }
+    expect read_file_bytes("out") == file_of([], [])
+  })
+}
+
 // The data is in the opposite order to the header, and has gaps that leave it unaligned.
 test "matches the model" (types: List<Precision>, to: Precision) with scenarios {
   contents =
@@ -187,6 +206,13 @@ test "a refused checkpoint leaves the output as it was" with scenarios {
     write_file("out", "earlier")
     expect run_command("in out --to f16") == failure(1, "in: {message}")
     expect scenarios.read_file("out") == "earlier"
+  })
+}
+
+test "a name can't forge a line of a refusal" with scenarios {
+  with_input(file_of([vector("a\nb\u{1b}", :f32, 0, 1)], []), () => {
+    expect run_command("in out --to f16")
+      == failure(1, `in: tensor 'a\x0ab\x1b' runs past the end of the file`)
   })
 }
 

@@ -4,6 +4,7 @@ import math
 import os
 import random
 import signal
+import stat
 import struct
 import subprocess
 import time
@@ -86,19 +87,52 @@ def test_a_refusal_leaves_no_file_behind():
     assert sorted(os.listdir()) == names
 
 
-def test_a_signal_leaves_no_file_behind():
+def test_a_pipe_is_refused():
+    write("in", header(F32, 1) + bytes(4))
+    os.mkfifo("pipe")
+    names = sorted(os.listdir())
+    assert run("pipe", "new", "--to", "f16", exit_code=2).stderr.startswith("tensorconv: pipe: ")
+    assert run("in", "pipe", "--to", "f16", exit_code=2).stderr.startswith("tensorconv: pipe: ")
+    assert sorted(os.listdir()) == names and stat.S_ISFIFO(os.stat("pipe").st_mode)
+
+
+def interrupt_a_long_run(number):
+    """Sends a signal to a run that has begun its copy, and returns the files that it left."""
     count = 1 << 32
     write("long", header(F32, count))
     os.truncate("long", len(header(F32, count)) + 4 * count)
-    names = sorted(os.listdir())
-    process = subprocess.Popen([os.environ["PROGRAM"], "long", "new", "--to", "f16"])
-    while sorted(os.listdir()) == names and process.poll() is None:
+    names = set(os.listdir())
+    process = subprocess.Popen(
+        [os.environ["PROGRAM"], "long", "new", "--to", "f16"], preexec_fn=stop_ignoring_signals
+    )
+    while set(os.listdir()) == names and process.poll() is None:
         time.sleep(0.01)
     time.sleep(0.1)
-    process.send_signal(signal.SIGTERM)
-    assert process.wait() == -signal.SIGTERM
-    assert sorted(os.listdir()) == names
+    process.send_signal(number)
+    assert process.wait() == -number
+    left = set(os.listdir()) - names
     os.remove("long")
+    return left
+
+
+def stop_ignoring_signals():
+    # A script that's run in the background or by nohup ignores these, and its children would too.
+    for number in [signal.SIGINT, signal.SIGHUP]:
+        signal.signal(number, signal.SIG_DFL)
+
+
+def test_a_signal_leaves_no_file_behind():
+    for number in [signal.SIGINT, signal.SIGTERM, signal.SIGHUP]:
+        assert interrupt_a_long_run(number) == set(), number
+
+
+def test_the_next_run_removes_what_a_kill_left():
+    write("in", header(F32, 1) + bytes(4))
+    names = set(os.listdir())
+    assert all(name.startswith(".") for name in interrupt_a_long_run(signal.SIGKILL))
+    run("in", "new", "--to", "f16")
+    assert set(os.listdir()) == names | {"new"}
+    os.remove("new")
 
 
 def test_a_large_tensor(count):
@@ -115,5 +149,7 @@ test_half_floats_match_python()
 test_every_16_bit_value_survives_a_round_trip()
 test_a_link_to_the_original_is_not_overwritten()
 test_a_refusal_leaves_no_file_behind()
+test_a_pipe_is_refused()
 test_a_signal_leaves_no_file_behind()
+test_the_next_run_removes_what_a_kill_left()
 test_a_large_tensor(int(os.environ.get("LARGE_COUNT", 100_000_001)))
