@@ -11,14 +11,43 @@ pub fn format(rows: [Row]) -> Text {
   var lines: List<List<Text>> = [
     headings + Category.all.map(category => "{category.name}") + ["largest error"],
   ]
-  var total = Tally {}
   for row in rows {
     lines.push(cells(row.name, row.from.name, row.to.name, row.tally))
+  }
+
+  lines.push(cells("total", "-", "-", total_of(rows)))
+  unicode.format_table(lines, List.filled(3, Align.left) + List.filled(7, Align.right))
+}
+
+fn total_of(rows: [Row]) -> Tally {
+  claim every category: Category {
+    result.count(category) == rows.sum(row => row.tally.count(category))
+  }
+
+  // No tensor's error is larger than the total's, and one is that large.
+  claim if every row in rows { row.tally.largest_error >= 0.0 } {
+    (every row in rows { row.tally.largest_error <= result.largest_error })
+      and (result.largest_error == 0.0
+        or any row in rows { row.tally.largest_error == result.largest_error })
+  }
+
+  var total = Tally {}
+  for i, row in rows {
+    invariant every category: Category {
+      total.count(category) == rows[..i].sum(each => each.tally.count(category))
+    }
+
+    invariant if every each in rows { each.tally.largest_error >= 0.0 } {
+      total.largest_error >= 0.0
+        and (every each in rows[..i] { each.tally.largest_error <= total.largest_error })
+        and (total.largest_error == 0.0
+          or any each in rows { each.tally.largest_error == total.largest_error })
+    }
+
     total = total.plus(row.tally)
   }
 
-  lines.push(cells("total", "-", "-", total))
-  unicode.format_table(lines, List.filled(3, Align.left) + List.filled(7, Align.right))
+  total
 }
 
 fn cells(name: Str, from: Str, to: Str, tally: Tally) -> List<Text> {
