@@ -165,7 +165,6 @@ fn retyped(original: Header, targets: [Precision]) -> Header {
 
     invariant header.is_sound(tensors, offset)
 
-    prove tensor.element_count() == header.product(tensor.shape)
     byte_length = tensor.element_count() * u64(targets[i].width)
     tensors.push(Tensor { ..tensor, precision: targets[i], offset, byte_length })
     offset += byte_length

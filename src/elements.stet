@@ -64,7 +64,7 @@ pub spec fn is_cost(tally: Tally, from: Precision, to: Precision, input: [u8], c
 
 pub proof fn load_is_little_endian(precision: Precision, data: [u8], index: Size) {
   require (index + 1) * precision.width <= data.size
-  claim precision.load(data, index) == element(precision, data, index) by { cases precision }
+  claim precision.load(data, index) == element(precision, data, index)
 }
 
 // Whether `run` has `count` of the elements in `data`, from index `first` on.
@@ -77,7 +77,7 @@ pub spec fn is_run(precision: Precision, data: [u8], first: Int, count: Int, run
 pub proof fn slice_is_a_run(precision: Precision, data: [u8], first: Int, count: Int, run: [u8]) {
   require 0 <= first, 0 <= count, (first + count) * precision.width <= data.size
   require run == data[first * precision.width..(first + count) * precision.width]
-  claim is_run(precision, data, first, count, run) by { cases precision }
+  claim is_run(precision, data, first, count, run)
 }
 
 pub proof fn runs_join_up(
@@ -93,13 +93,6 @@ pub proof fn runs_join_up(
   require 0 <= first, 0 <= count, is_run(from, input, first, count, run)
   require is_converted(earlier, from, to, input, first), is_converted(added, from, to, run, count)
   claim is_converted(earlier + added, from, to, input, first + count)
-
-  slice_is_a_run(to, earlier + added, 0, first, earlier)
-  slice_is_a_run(to, earlier + added, first, count, added)
-  prove every i in first..first + count {
-    element(to, earlier + added, i) == element(to, added, i - first)
-      and element(from, input, i) == element(from, run, i - first)
-  }
 }
 
 pub proof fn costs_add_up(
@@ -128,10 +121,6 @@ pub proof fn costs_add_up(
   prove every i in 0..count {
     error_at(from, to, run, i) == error_at(from, to, input, first + i)
   }
-
-  prove every i in first..first + count {
-    error_at(from, to, input, i) == error_at(from, to, run, i - first)
-  }
 }
 
 proof fn counts_add_up(
@@ -151,6 +140,5 @@ proof fn counts_add_up(
 
   if count > 0 {
     counts_add_up(from, to, input, first, count - 1, run, category)
-    prove category_at(from, to, run, count - 1) == category_at(from, to, input, first + count - 1)
   }
 }

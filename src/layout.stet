@@ -56,7 +56,6 @@ pub fn decode_prefix(prefix: [u8], file_size: Size) -> Size fails Damage {
 
   if not prefix.starts_with(magic) { fail :not_a_checkpoint }
   size = prefix.le64(magic.size) else fail :truncated
-  proof number_is_loaded(prefix, magic.size)
   if file_size < prefix_size or size > file_size - prefix_size { fail :truncated }
   Int(size)
 }
@@ -118,7 +117,6 @@ fn decode_shape(edit input: Cursor) -> List<u64> {
   var shape = List<u64>()
   count = decode_number(edit input)
   for i in 0..count {
-    invariant shape.size == i
     invariant old input.rest
       == number_bytes(count) + shape.flat_map(extent => number_bytes(extent)) + input.rest
     invariant every written: List<u64> {
@@ -139,16 +137,7 @@ fn decode_number(edit input: Cursor) -> u64 {
     if number_bytes(number).is_prefix_of(old input.rest) { succeeds and result == number }
   }
 
-  proof if input.rest.size >= 8 { number_is_loaded(input.rest, 0) }
   input.le64()
-}
-
-proof fn number_is_loaded(bytes: [u8], at: Size) {
-  require at + 8 <= bytes.size
-  claim bytes[at..at + 8] == number_bytes(bytes.load_le64(at))
-  claim every number: u64 {
-    if bytes[at..at + 8] == number_bytes(number) { bytes.load_le64(at) == number }
-  }
 }
 
 // Returns all that comes before the data.
@@ -162,7 +151,6 @@ pub fn encode(tensors: [Tensor]) -> List<u8> {
     put_entry(edit entries, tensor)
   }
 
-  prove u64(entries.size).le_bytes()[..] == number_bytes(entries.size)
   concat([magic, u64(entries.size).le_bytes(), entries])
 }
 

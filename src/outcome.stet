@@ -70,7 +70,6 @@ pub proof fn classify_is_right(from: Precision, to: Precision, bits: u32) {
   rounding.keeps_infinities_and_nans(from, to, bits)
   if was <= infinity(from) {
     rounding.keeps_the_sign(from, to, was)
-    if was < infinity(from) { rounding.rounds_to_nearest_even(from, to, was, 0) }
     prove now == convert(from, to, was)
     prove (bits >= sign_bit(from)) == (converted >= sign_bit(to))
     if was < infinity(from) and now < infinity(to) {
@@ -99,20 +98,12 @@ proof fn decoding_keeps_the_kind(precision: Precision, bits: u32) {
       }
   }
 
-  rounding.keeps_infinities_and_nans(precision, :f32, bits)
   if magnitude <= infinity(precision) {
     single = convert(precision, :f32, magnitude)
     rounding.keeps_the_sign(precision, :f32, magnitude)
     rounding.widening_is_exact(precision, magnitude)
-    prove single <= infinity(:f32)
-    prove not decoded.is_nan()
-    prove identical(precision.decode(magnitude), F32.from_bits(single))
     prove decoded.bits() == single + if bits >= sign_bit(precision) { 0x8000_0000 } else { 0 }
-    prove identical(decoded.abs(), F32.from_bits(single))
-    prove (single == 0) == (magnitude == 0)
-    prove precision.smallest_normal.bits() == convert(precision, :f32, first_normal(precision)) by {
-      cases precision
-    }
+    prove precision.smallest_normal.bits() == convert(precision, :f32, first_normal(precision))
 
     widening_keeps_order(precision, magnitude, precision, first_normal(precision))
     rounding.values_rise(
@@ -120,9 +111,6 @@ proof fn decoding_keeps_the_kind(precision: Precision, bits: u32) {
       min(magnitude, first_normal(precision)),
       max(magnitude, first_normal(precision)),
     )
-    prove (single < precision.smallest_normal.bits()) == (magnitude < first_normal(precision))
-  } else {
-    prove decoded.is_nan()
   }
 }
 
@@ -133,7 +121,6 @@ proof fn equal_floats_have_equal_values(from: Precision, to: Precision, was: u32
   widening_keeps_order(from, was, to, now)
   rounding.widening_is_exact(from, was)
   rounding.widening_is_exact(to, now)
-  prove (from.decode(was) == to.decode(now)) == (convert(from, :f32, was) == convert(to, :f32, now))
 }
 
 proof fn widening_keeps_order(from: Precision, was: u32, to: Precision, now: u32) {

@@ -29,23 +29,26 @@ pub fn convert_each(
     invariant every k in 0..i { error_at(from, to, input, k) <= tally.largest_error }
     invariant tally.largest_error == 0.0
       or any k in 0..i { error_at(from, to, input, k) == tally.largest_error }
-    invariant tally.largest_error >= 0.0
 
     before = from.decode(from.load(input, i))
     bits = to.encode(before)
     spec earlier = output
     to.store(edit output, i, bits)
+
+    // A store can be read back. Without this step and the next, the proof takes a long search.
     prove to.load(output, i) == bits by { cases to }
+
+    // It leaves the earlier elements alone.
     prove every k in 0..i { to.load(output, k) == to.load(earlier, k) } by { cases to }
+
     after = to.decode(bits)
     proof elements.load_is_little_endian(from, input, i)
     proof outcome.classify_is_right(from, to, from.load(input, i))
     proof outcome.error_of_is_right(from, to, from.load(input, i))
-    prove classify(from, to, before, after) == category_at(from, to, input, i)
-    prove error_of(before, after) == error_at(from, to, input, i)
     tally.record(classify(from, to, before, after), error_of(before, after))
   }
 
+  // What was loaded and stored are the little-endian elements that the claims are about.
   prove every i in 0..count {
     element(to, output, i) == convert(from, to, element(from, input, i))
   } by {

@@ -32,20 +32,7 @@ fn total_of(rows: [Row]) -> Tally {
   }
 
   var total = Tally {}
-  for i, row in rows {
-    invariant every category: Category {
-      total.count(category) == rows[..i].sum(each => each.tally.count(category))
-    }
-
-    invariant if every each in rows { each.tally.largest_error >= 0.0 } {
-      total.largest_error >= 0.0
-        and (every each in rows[..i] { each.tally.largest_error <= total.largest_error })
-        and (total.largest_error == 0.0
-          or any each in rows { each.tally.largest_error == total.largest_error })
-    }
-
-    total = total.plus(row.tally)
-  }
+  for row in rows { total = total.plus(row.tally) }
 
   total
 }
