@@ -13,3 +13,12 @@ pub fn Written.write(edit self, piece: [u8], add: fn([u8]) fails io.Error) {
   add(piece)
   @bytes = proof_only(@bytes + piece)
 }
+
+// The claim on `write` is only about the record. This proves that `add` gets those same bytes.
+pub fn passes_on_what_it_records(piece: [u8]) -> Bool {
+  claim succeeds and result
+
+  var written = Written(), added = List<u8>()
+  written.write(piece, bytes => added.extend(bytes))
+  added == piece
+}
