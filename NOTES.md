@@ -12,6 +12,7 @@
 5. A header is refused if a tensor's shape and type disagree with its byte length, or if two tensors overlap.
 6. Converting in pairs gives the same bytes and the same report as converting one element at a time.
 7. My original is never changed, and I never get half a copy.
+8. Every tensor is in the copy, whole, where the copy's header says.
 
 ## Other rules
 - A tensor that keeps its type is copied bit for bit, and counts as all exact. In one that changes type, each NaN becomes that type's standard quiet NaN, and loses its sign and payload.

@@ -40,19 +40,32 @@ Numbers are unsigned, 8 bytes long and little-endian, except where it says other
 4. The data, in which each element is little-endian.
 
 ## What's proved
-- Every finite element is converted to the nearest value of its new type, with ties going to even and overflow as in IEEE 754. It keeps its sign. Infinities stay infinite, and NaNs stay NaNs.
+For every element:
+- A finite one is converted to the nearest value of its new type, with ties going to even and overflow as in IEEE 754. It keeps its sign. Infinities stay infinite, and NaNs stay NaNs.
 - Widening an `f16` or a `bf16` to `f32` and narrowing it again gives back its bits, unless it's a NaN.
-- A tensor's five counts add up to its element count.
-- Tensors are converted in runs of up to 65,536 elements. In each run, every element is converted and counted once, in its category above, and the largest error is the largest of the elements' errors, as subtracted in `f32`.
+
+For every checkpoint that's converted, however long its tensors are, if the input doesn't change meanwhile:
+- The bytes written are a checkpoint in the format above, whose header would be accepted. It has the original's tensors in the same order, with their names and shapes and the types that were chosen, and no bytes between or after them.
+- Each tensor is whole, and is where the copy's header says. Every element is the conversion of the original's, or has the same bits if the tensor keeps its type.
+- Every element is counted once, in its category above, so a tensor's five counts add up to its element count.
+- A tensor's largest error is the largest of its elements' errors, as subtracted in `f32`. An infinity or a NaN that was there already adds nothing.
+- The totals are the sums of the tensors' counts, and the largest of their errors.
 - The fast conversion, in pairs, gives the same bytes, counts and largest error as converting one element at a time.
-- Once its entries are decoded, a header is refused exactly if a tensor's shape and type disagree with its byte length, a tensor runs past the end of the data, or two tensors share a byte. No bytes can crash the decoding or that check, short of running out of memory.
-- Nothing is converted until a check has found that the output isn't the input.
+
+For every input:
+- It's refused exactly if its header isn't in the format above, a tensor's shape and type disagree with its byte length, a tensor runs past the end of the data, or two tensors share a byte. This supposes that it doesn't change, and that no read or write fails.
+- No bytes can crash the decoding of the header or that check, short of running out of memory.
+- Only the copy is written, and not until a check has found that it isn't the input.
+
+The proofs about the copy are of `write_copy`, and src/faithful.stet has what they say. They end where the bytes are handed to the library's `io.save_with`, and where the report's numbers become text. They only see bytes that go through `Written.write`, as all do now. They say nothing about a run that panics, and they assume that the library's claims are true.
 
 ## What's only tested
-- The header's encoding, the elements' byte order, and each type's smallest normal number.
-- Reading each run from the right place, combining the runs' largest errors, and laying out the copy. The copy's header is also checked on every run, by the same rules as the input's.
-- That subtracting in `f32` gives the exact error.
-- Patterns, the report's text and the exit codes.
-- That a kill, a power cut or a failing disk leaves the earlier output or the whole new one.
+- That subtracting in `f32` gives the exact error. It's tried for every 16-bit element, and for a sample of `f32`s.
+- Which NaN a NaN becomes.
+- Which type the options and patterns choose for a tensor, the report's text, the messages and the exit codes.
+- That converting the data doesn't panic.
+- That the run fails and saves nothing if the input changes. That's checked on every run, by the file's size and modification time, so a change that keeps both goes unnoticed.
+- That a kill, a power cut or a failing disk leaves the earlier output or the whole new one, and that an unfinished copy is removed.
+- That a pipe, or a link to the input, is refused as the output.
 
-The tests compare whole files with a slow model, and half floats with Python's. slow/huge.sh tries a tensor of over 2^32 elements.
+The tests compare whole files with a slow model, and half floats with Python's. Tensors are converted in runs of 65,536 elements, so they try several runs for each pair of types. slow/huge.sh tries a tensor of over 2^32 elements.
