@@ -1,4 +1,5 @@
 // These tests run the real main on a simulated machine.
+import file_details
 import sim
 import server/scenarios {
   CommandResult, check_all_or_nothing, check_concurrent, read_file_bytes, run_command,
@@ -299,4 +300,29 @@ test "an input that changes during the run is never mixed with the new one" with
 
 test "two runs with one output act as if one ran after the other" with scenarios {
   with_input(sample(), () => check_concurrent("in out --to f16", "in out --to bf16"))
+}
+
+test "an input that's rewritten with its old size and time isn't mixed with the new one"
+    with scenarios {
+  tensors = [vector("a", :f32, 0, 1), vector("b", :f32, 4, 1)]
+  halves = [vector("a", :f16, 0, 1), vector("b", :f16, 2, 1)]
+  with_input([], () => {
+    for operation in 1..100 {
+      write_file("in", file_of(tensors, model.data_of(:f32, [0x3f80_0000; 2])))
+      (_, change) = sim.pause_at_file_operation(
+        operation,
+        1m,
+        () => run_command("in out --to f16"),
+        _ => {
+          scenarios.wait(1s)
+          modified = (io.stat("in") else panic("the input exists")).modified
+          write_file("in", file_of(tensors, model.data_of(:f32, [0x4000_0000; 2])))
+          file_details.set_times("in", modified, modified)
+        },
+      )
+
+      if change is none { break }
+      expect read_file_bytes("out") != file_of(halves, model.data_of(:f16, [0x3c00, 0x4000]))
+    }
+  })
 }
