@@ -253,12 +253,25 @@ test "a kill, a power cut or a failing disk never leaves half a copy" with scena
   })
 }
 
-// The new input has the same header and size, or is cut short.
+// The ways in which another program can give the input new contents.
+type Change = rewritten | cut_short | replaced
+
+fn change_input(change: Change, contents: [u8], keeps_time: Bool) {
+  modified = (io.stat("in") else panic("the input exists")).modified
+  match change {
+    :rewritten => write_file("in", contents)
+    :cut_short => write_file("in", contents[..contents.size - 1])
+    :replaced => io.save("in", contents)
+  }
+
+  if keeps_time { file_details.set_times("in", modified, modified) }
+}
+
 test "an input that changes during the run is never mixed with the new one" with scenarios {
   tensors = [vector("a", :f32, 0, 1), vector("b", :f32, 4, 1)]
   (ones, twos) = (model.data_of(:f32, [0x3f80_0000; 2]), model.data_of(:f32, [0x4000_0000; 2]))
   halves = [vector("a", :f16, 0, 1), vector("b", :f16, 2, 1)]
-  is_cut_short = each(false, true)
+  (change, keeps_time) = (each(Change.all), each(false, true))
 
   // What each run did, in the order of the file operation before which its input changed.
   var outcomes = List<Text>()
@@ -266,17 +279,17 @@ test "an input that changes during the run is never mixed with the new one" with
     for operation in 1..100 {
       write_file("in", file_of(tensors, ones))
       write_file("out", "earlier")
-      (result, change) = sim.pause_at_file_operation(
+      (result, changed) = sim.pause_at_file_operation(
         operation,
         1m,
         () => run_command("in out --to f16"),
         _ => {
           scenarios.wait(1s)
-          write_file("in", file_of(tensors, if is_cut_short { twos[..7] } else { twos }))
+          change_input(change, file_of(tensors, twos), keeps_time)
         },
       )
 
-      if change is none { break }
+      if changed is none { break }
       output = read_file_bytes("out") else panic("the output exists")
       if result.exit_code != 0 {
         expect output == "earlier".bytes
@@ -291,38 +304,16 @@ test "an input that changes during the run is never mixed with the new one" with
   })
 
   outcomes.dedup()
-  expect outcomes == [
-    if is_cut_short { "tensorconv: in: tensor 'b' runs past the end of the file\n" } else { "new" },
-    "tensorconv: in: it has changed since it was read\n",
-    "old",
-  ]
+  noticed = "tensorconv: in: it has changed since it was read\n"
+  expected: List<Text> = match change {
+    :rewritten => ["new", noticed, "old"]
+    :cut_short => ["tensorconv: in: tensor 'b' runs past the end of the file\n", noticed, "old"]
+    :replaced => ["new", "old"]  // The file that's open still has all of its old contents.
+  }
+
+  expect outcomes == expected
 }
 
 test "two runs with one output act as if one ran after the other" with scenarios {
   with_input(sample(), () => check_concurrent("in out --to f16", "in out --to bf16"))
-}
-
-test "an input that's rewritten with its old size and time isn't mixed with the new one"
-    with scenarios {
-  tensors = [vector("a", :f32, 0, 1), vector("b", :f32, 4, 1)]
-  halves = [vector("a", :f16, 0, 1), vector("b", :f16, 2, 1)]
-  with_input([], () => {
-    for operation in 1..100 {
-      write_file("in", file_of(tensors, model.data_of(:f32, [0x3f80_0000; 2])))
-      (_, change) = sim.pause_at_file_operation(
-        operation,
-        1m,
-        () => run_command("in out --to f16"),
-        _ => {
-          scenarios.wait(1s)
-          modified = (io.stat("in") else panic("the input exists")).modified
-          write_file("in", file_of(tensors, model.data_of(:f32, [0x4000_0000; 2])))
-          file_details.set_times("in", modified, modified)
-        },
-      )
-
-      if change is none { break }
-      expect read_file_bytes("out") != file_of(halves, model.data_of(:f16, [0x3c00, 0x4000]))
-    }
-  })
 }
