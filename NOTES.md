@@ -21,5 +21,5 @@
 - Names may be empty or repeated. The report shows a control character in one as U+FFFD.
 - A `--set` that applies to no tensor gets a warning and doesn't fail the run, so that one command line can serve every shard of a model.
 - An existing output is replaced, unless it's the input or a link to it.
-- The input has to be a regular file, and the output can't be a pipe. If the input changes while it's being read, the run fails and saves nothing.
+- The input has to be a regular file, and the output can't be a pipe. If the input changes while it's being read, the run fails and saves nothing. Renaming it or changing its permissions counts too. If it's removed, or another file is renamed over it, the copy is of the file that was opened.
 - Ctrl-C removes the unfinished copy. A kill or a power cut may leave it as a hidden file, which the next run with that output removes.

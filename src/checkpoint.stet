@@ -1,4 +1,5 @@
 // Converts a checkpoint file a run of elements at a time, so that its size doesn't affect memory.
+import file_details
 import io
 import ./elements
 import ./faithful { data_of, end_of, is_checkpoint, is_copied, is_faithful, is_packed, is_row_true }
@@ -29,13 +30,24 @@ pub fn convert(input: Path, output: Path, choose: fn(Tensor) -> Precision) -> Li
   file = io.open(input)
   var rows = List<Row>()
   io.save_with(output, add => {
-    rows = file.fail_if_changed(() => {
+    rows = fail_if_touched(file, () => {
       var written = Written()
       write_copy(file, choose, edit written, add)
     })
   })
 
   rows
+}
+
+// `fail_if_changed` goes by the modification time, which a writer can put back. It can't do that to
+// the status change time. But that also moves when the file gains or loses a name, as when it's
+// removed or replaced, which leaves its contents as they were.
+fn fail_if_touched<T: Owned, E>(file: io.File, work: fn() -> T fails E | io.Error) -> T {
+  earlier = file_details.metadata_of(file)
+  outcome = file.fail_if_changed(work)
+  later = file_details.metadata_of(file)
+  if later.changed != earlier.changed and later.links == earlier.links { fail file.error(:changed) }
+  outcome
 }
 
 fn write_copy(
