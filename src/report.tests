@@ -28,3 +28,12 @@ test "a name can't forge a line of the report" {
   expect not format([row]).has(0x1b)
   expect format([row]).lines()[1].starts_with("a\u{fffd}total\u{fffd}[2K ")
 }
+
+fn row_named(name: Str) -> Row {
+  Row { name, from: :f32, to: :f16, tally: Tally { exact: 1 } }
+}
+
+test "one very long name doesn't make every line as long" {
+  rows = [row_named("x".repeat(100_000))] + List.filled(100, row_named("w"))
+  expect format(rows).size < 200_000
+}
