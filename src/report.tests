@@ -37,3 +37,18 @@ test "one very long name doesn't make every line as long" {
   rows = [row_named("x".repeat(100_000))] + List.filled(100, row_named("w"))
   expect format(rows).size < 200_000
 }
+
+// Each name is one character many times over. An escape is shown as U+FFFD, which has 3 bytes.
+test "each tensor has a whole line, which no other name makes long" (sizes: List<u16>) {
+  (letter, shown) = each(("x", "x"), ("重", "重"), ("\u{1b}", "\u{fffd}"))
+  counts = sizes.first_items(5).map(size => Int(size) % 2000)
+  lines = format(counts.map(count => row_named(letter.repeat(count)))).lines()
+  expect lines.size == counts.size + 2
+  for i, count in counts {
+    rest = lines[i + 1].strip_prefix(shown.repeat(count)) else panic("the name comes first")
+    expect rest.starts_with("  ") and rest.words().list().join(" ") == "f32 f16 1 1 0 0 0 0 0"
+    expect rest.size <= 300
+  }
+
+  expect lines[0].size <= 300 and lines[counts.size + 1].size <= 300
+}
