@@ -18,7 +18,7 @@
 - A tensor that keeps its type is copied bit for bit, and counts as all exact. In one that changes type, each NaN becomes that type's standard quiet NaN, and loses its sign and payload.
 - A shape with no dimensions has one element. An empty tensor overlaps nothing, but its offset can't be past the end of the data.
 - The input's tensors may be in any order, unaligned, with gaps between them or bytes after them. The copy's data is in the header's order, with nothing between or after.
-- Names may be empty or repeated. The report shows a control character in one as U+FFFD.
+- Names may be empty or repeated. The report shows a control character in one as U+FFFD. A name of over 200 bytes is shown whole, but its line isn't aligned with the others.
 - A `--set` that applies to no tensor gets a warning and doesn't fail the run, so that one command line can serve every shard of a model.
 - An existing output is replaced, unless it's the input or a link to it.
 - The input has to be a regular file, and the output can't be a pipe. If the input changes while it's being read, the run fails and saves nothing. Renaming it or changing its permissions counts too. If it's removed, or another file is renamed over it, the copy is of the file that was opened.

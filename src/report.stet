@@ -1,9 +1,15 @@
 // The table that says what a conversion cost.
+import printf
 import unicode { Align }
 import ./precision { Precision }
 import ./tally { Category, Tally }
 
 pub data Row { name: Text, from: Precision, to: Precision, tally: Tally }
+
+// A name of more bytes than this juts out of its column, so that every line isn't padded to it.
+const max_aligned_name = 200
+
+fn Row.juts_out(self) -> Bool { @name.size > max_aligned_name }
 
 // Returns a line for each tensor, between the headings and a line of totals.
 pub fn format(rows: [Row]) -> Text {
@@ -12,11 +18,23 @@ pub fn format(rows: [Row]) -> Text {
     headings + Category.all.map(category => "{category.name}") + ["largest error"],
   ]
   for row in rows {
-    lines.push(cells(row.name, row.from.name, row.to.name, row.tally))
+    name = if row.juts_out() { "" } else { row.name[..] }
+    lines.push(cells(name, row.from.name, row.to.name, row.tally))
   }
 
   lines.push(cells("total", "-", "-", total_of(rows)))
-  unicode.format_table(lines, List.filled(3, Align.left) + List.filled(7, Align.right))
+  aligned = unicode.format_table(lines, List.filled(3, Align.left) + List.filled(7, Align.right))
+
+  var output = ""
+  for i, line in aligned.lines() {
+    if rows.get(i - 1) is some(row) and row.juts_out() {
+      output.add("{printf.replace_control_chars(row.name)}  {line.trim_start()}\n")
+    } else {
+      output.add("{line}\n")
+    }
+  }
+
+  output
 }
 
 fn total_of(rows: [Row]) -> Tally {

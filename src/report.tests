@@ -23,7 +23,7 @@ test "the total has the largest error of any tensor" {
 }
 
 test "a name can't forge a line of the report" {
-  row = Row { name: "a\ntotal\u{1b}[2K", from: :f32, to: :f16, tally: Tally {} }
+  row = row_named("a\ntotal\u{1b}[2K " + "x".repeat(each(0, max_aligned_name)))
   expect format([row]).lines().size == 3
   expect not format([row]).has(0x1b)
   expect format([row]).lines()[1].starts_with("a\u{fffd}total\u{fffd}[2K ")
