@@ -1,0 +1,37 @@
+#!/usr/bin/env python3
+"""Checks that the built program, $PROGRAM, needs little memory for a large, damaged file."""
+import os
+import struct
+import subprocess
+
+FILE_SIZE = 2 << 30  # The file is sparse, so it takes no room.
+MAX_MEMORY = 100 << 20
+
+ENTRY = struct.pack("<Q1sBQQQQ", 1, b"w", 1, 1, 4, 0, 16)  # Four f32s, named w
+HEADER = b"TENSORS1" + struct.pack("<Q", len(ENTRY)) + ENTRY
+
+
+def run_with_a_bit_flipped(bit, weights):
+    """Returns the exit code, once it has checked the run's peak memory."""
+    damaged = bytearray(HEADER)
+    damaged[bit // 8] ^= 1 << bit % 8
+    with open("in", "wb") as file:
+        file.write(damaged + struct.pack("<4f", *weights))
+        file.truncate(FILE_SIZE)
+    process = subprocess.Popen(
+        [os.environ["PROGRAM"], "in", "/dev/null", "--to", "f16"],
+        stdout=subprocess.DEVNULL,
+        stderr=subprocess.DEVNULL,
+    )
+    _, status, usage = os.wait4(process.pid, 0)
+    os.remove("in")
+    peak = usage.ru_maxrss * (1 if os.uname().sysname == "Darwin" else 1024)
+    assert peak < MAX_MEMORY, f"bit {bit} of the header, before {weights}, took {peak >> 20} MiB"
+    return os.waitstatus_to_exitcode(status)
+
+
+def test_a_damaged_size_of_the_entries_is_refused():
+    assert run_with_a_bit_flipped(8 * 8 + 30, [0.1, -0.2, 0.3, 0.4]) == 1
+
+
+test_a_damaged_size_of_the_entries_is_refused()
