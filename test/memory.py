@@ -34,4 +34,12 @@ def test_a_damaged_size_of_the_entries_is_refused():
     assert run_with_a_bit_flipped(8 * 8 + 30, [0.1, -0.2, 0.3, 0.4]) == 1
 
 
+def test_no_damaged_bit_takes_much_memory():
+    # Taken for an entry, these have a name that's far too long, one of 1 GB that fits, and none.
+    for weights in [[0.1, -0.2, 0.3, 0.4], [1, 0, 0.5, 0], [0, 0, 0, 0]]:
+        for bit in range(8 * len(HEADER)):
+            assert run_with_a_bit_flipped(bit, weights) in (0, 1), (bit, weights)
+
+
+test_no_damaged_bit_takes_much_memory()
 test_a_damaged_size_of_the_entries_is_refused()
