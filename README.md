@@ -64,6 +64,7 @@ The proofs about the copy are of `write_copy`, and src/faithful.stet has what th
 - Which NaN a NaN becomes.
 - Which type the options and patterns choose for a tensor, the report's text, the messages and the exit codes.
 - That converting the data doesn't panic.
+- That a damaged header is refused without loading the weights behind it.
 - That the run fails and saves nothing if the input changes. That's checked on every run, by the file's size and its modification and status change times. A write that moves none of them goes unnoticed, as one through a memory mapping can.
 - That a kill, a power cut or a failing disk leaves the earlier output or the whole new one, and that an unfinished copy is removed.
 - That a pipe, or a link to the input, is refused as the output.

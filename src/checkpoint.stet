@@ -3,7 +3,7 @@ import file_details
 import io
 import ./elements
 import ./faithful { data_of, end_of, is_checkpoint, is_copied, is_faithful, is_packed, is_row_true }
-import ./format { header_bytes }
+import ./format { entries_bytes, entry_bytes, header_bytes }
 import ./header { Header, Tensor }
 import ./layout { Damage, prefix_size }
 import ./paired { convert_run, max_count }
@@ -149,9 +149,75 @@ fn read_header(file: io.File) -> (Header, Size) {
   file_size = file.size()
   prefix = file.read_exact(0, min(prefix_size, file_size)) else fail file.error(:changed)
   entries_size = layout.decode_prefix(prefix, file_size)
+  check_entries_fit(file, entries_size)
   entries = file.read_exact(prefix_size, entries_size) else fail file.error(:changed)
   data_start = prefix_size + entries_size
   (Header.check(layout.decode_entries(entries), file_size - data_start), data_start)
+}
+
+// Steps through the entries without loading them. If their size is damaged, it may cover gigabytes
+// of weights, and this refuses it where those begin.
+fn check_entries_fit(file: io.File, entries_size: Size) {
+  claim every contents: List<u8> {
+    every tensors: List<Tensor> {
+      if io.holds(file.name, contents) and has_entries(contents, entries_size, tensors) {
+        succeeds or has_a_read_failed()
+      }
+    }
+  }
+
+  end = prefix_size + entries_size
+  var at = prefix_size
+  spec var count = 0
+  while at < end {
+    invariant prefix_size <= at <= end and count >= 0
+    invariant every contents: List<u8> {
+      every tensors: List<Tensor> {
+        if io.holds(file.name, contents) and has_entries(contents, entries_size, tensors) {
+          count <= tensors.size and contents[at..end] == entries_bytes(tensors[count..])
+        }
+      }
+    }
+
+    prove every contents: List<u8> {
+      every tensors: List<Tensor> {
+        if io.holds(file.name, contents) and has_entries(contents, entries_size, tensors) {
+          count < tensors.size
+            and contents[at..end]
+              == entry_bytes(tensors[count]) + entries_bytes(tensors[count + 1..])
+        }
+      }
+    }
+
+    at += measure_entry(file, at, end - at)
+    spec count += 1
+  }
+}
+
+spec fn has_entries(contents: [u8], entries_size: Int, tensors: [Tensor]) -> Bool {
+  0 <= entries_size <= contents.size - prefix_size
+    and contents[prefix_size..prefix_size + entries_size] == entries_bytes(tensors)
+}
+
+// Returns the size of the entry that begins at this position, if it has room.
+fn measure_entry(file: io.File, at: Size, room: Size) -> Size {
+  claim if succeeds { 0 < result <= room }
+  claim every contents: List<u8> {
+    every tensor: Tensor {
+      if io.holds(file.name, contents)
+          and at + room <= contents.size
+          and entry_bytes(tensor).is_prefix_of(contents[at..at + room]) {
+        (succeeds and result == entry_bytes(tensor).size) or has_a_read_failed()
+      }
+    }
+  }
+
+  name = layout.measure_name(peek(file, at, room), room)
+  name + layout.measure_rest(peek(file, at + name, room - name), room - name)
+}
+
+fn peek(file: io.File, at: Int, room: Size) -> List<u8> {
+  file.read_exact(at, min(layout.peek_size, room)) else fail file.error(:changed)
 }
 
 // Returns the header of a copy in which each tensor has its target's type. The data is in the

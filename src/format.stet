@@ -49,3 +49,9 @@ pub spec fn number_bytes(number: Int) -> [u8] {
     u8.wrap(n >> 56),
   ]
 }
+
+pub proof fn size_of_numbers(numbers: [u64]) {
+  claim numbers.flat_map(number => number_bytes(number)).size == 8 * numbers.size
+
+  if not numbers.is_empty() { size_of_numbers(numbers[..numbers.size - 1]) }
+}

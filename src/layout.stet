@@ -88,13 +88,15 @@ fn decode_entry(edit input: Cursor) -> Tensor {
   }
 
   name = decode_name(edit input)
-  code = input.u8()
-  precision =
-    Precision.all.first_where(each => type_code(each) == code) else fail Damage.unknown_type(code)
+  precision = decode_type(input.u8())
   shape = decode_shape(edit input)
   offset = decode_number(edit input)
   byte_length = decode_number(edit input)
   Tensor { name, precision, shape, offset, byte_length }
+}
+
+fn decode_type(code: u8) -> Precision {
+  Precision.all.first_where(each => type_code(each) == code) else fail Damage.unknown_type(code)
 }
 
 fn decode_name(edit input: Cursor) -> Text {
@@ -138,6 +140,45 @@ fn decode_number(edit input: Cursor) -> u64 {
   }
 
   input.le64()
+}
+
+// An entry has two parts, which are its name and the rest. Each can be measured from its first
+// `peek_size` bytes, or from all that are left if the entries have less `room` than that.
+pub const peek_size = 9
+const fixed_size = 25  // The type, the number of dimensions, the offset and the byte length
+
+pub fn measure_name(start: [u8], room: Size) -> Size fails Damage {
+  claim if succeeds { 0 < result <= room }
+  claim every tensor: Tensor {
+    if start == entry_bytes(tensor)[..peek_size] and entry_bytes(tensor).size <= room {
+      succeeds and result == name_bytes(tensor.name).size
+    }
+  }
+
+  name_size = start.le64(0) else fail :entry_too_long
+  if name_size > room - 8 { fail :entry_too_long }
+  8 + Int(name_size)
+}
+
+pub fn measure_rest(start: [u8], room: Size) -> Size fails Damage {
+  claim if succeeds { 0 < result <= room }
+  claim every tensor: Tensor {
+    rest = entry_bytes(tensor)[name_bytes(tensor.name).size..]
+    if start == rest[..peek_size] and rest.size <= room { succeeds and result == rest.size }
+  }
+
+  _ = decode_type(start.first() else fail :entry_too_long)
+  rank = start.le64(1) else fail :entry_too_long
+  prove every tensor: Tensor {
+    rest = entry_bytes(tensor)[name_bytes(tensor.name).size..]
+    rest.size == fixed_size + 8 * tensor.shape.size
+      and rest[1..peek_size] == number_bytes(tensor.shape.size)
+  } by {
+    format.size_of_numbers(tensor.shape)
+  }
+
+  if room < fixed_size or rank > (room - fixed_size) / 8 { fail :entry_too_long }
+  fixed_size + 8 * Int(rank)
 }
 
 // Returns all that comes before the data.

@@ -210,6 +210,25 @@ test "a refused checkpoint leaves the output as it was" with scenarios {
   })
 }
 
+test "each damaged field of a header has its message" with scenarios {
+  too_long = "an entry runs past the end of the header"
+  (position, byte, message) = each(
+    (8, u8(41), too_long),  // The size of the entries, which is 42
+    (8, u8(43), too_long),
+    (8, u8(80), "a tensor has the unknown element type 0"),
+    (16, u8(35), too_long),  // The size of the name
+    (24, u8(0xff), "a tensor's name isn't UTF-8"),
+    (25, u8(4), "a tensor has the unknown element type 4"),
+    (26, u8(2), too_long),  // The number of dimensions
+  )
+
+  var input = file_of([vector("w", :f32, 0, 16)], [0; 64])
+  input[position] = byte
+  with_input(input, () => {
+    expect run_command("in out --to f16") == failure(1, "in: {message}")
+  })
+}
+
 test "a name can't forge a line of a refusal" with scenarios {
   with_input(file_of([vector("a\nb\u{1b}", :f32, 0, 1)], []), () => {
     expect run_command("in out --to f16")
