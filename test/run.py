@@ -91,8 +91,9 @@ def test_a_pipe_is_refused():
     write("in", header(F32, 1) + bytes(4))
     os.mkfifo("pipe")
     names = sorted(os.listdir())
-    assert run("pipe", "new", "--to", "f16", exit_code=2).stderr.startswith("tensorconv: pipe: ")
-    assert run("in", "pipe", "--to", "f16", exit_code=2).stderr.startswith("tensorconv: pipe: ")
+    message = "tensorconv: pipe: it's a pipe, a socket or a device that can't be used here\n"
+    assert run("pipe", "new", "--to", "f16", exit_code=2).stderr == message
+    assert run("in", "pipe", "--to", "f16", exit_code=2).stderr == message
     assert sorted(os.listdir()) == names and stat.S_ISFIFO(os.stat("pipe").st_mode)
 
 
