@@ -97,6 +97,15 @@ def test_a_pipe_is_refused():
     assert sorted(os.listdir()) == names and stat.S_ISFIFO(os.stat("pipe").st_mode)
 
 
+def test_each_kind_of_path_that_is_no_file_is_named():
+    write("in", header(F32, 1) + bytes(4))
+    os.mkdir("folder")
+    for path, kind in [("folder", "a folder"), ("folder/", "a folder"), ("/dev/zero", "a device")]:
+        for paths in [(path, "new"), ("in", path)]:
+            assert kind in run(*paths, "--to", "f16", exit_code=2).stderr, paths
+    assert os.listdir("folder") == [] and not os.path.exists("new")
+
+
 def interrupt_a_long_run(number):
     """Sends a signal to a run that has begun its copy, and returns the files that it left."""
     count = 1 << 32
@@ -150,6 +159,7 @@ test_half_floats_match_python()
 test_every_16_bit_value_survives_a_round_trip()
 test_a_link_to_the_original_is_not_overwritten()
 test_a_refusal_leaves_no_file_behind()
+test_each_kind_of_path_that_is_no_file_is_named()
 test_a_pipe_is_refused()
 test_a_signal_leaves_no_file_behind()
 test_the_next_run_removes_what_a_kill_left()
