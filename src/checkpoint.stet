@@ -27,7 +27,11 @@ pub fn convert(input: Path, output: Path, choose: fn(Tensor) -> Precision) -> Li
       and identical(rows, result)
   }
 
+  // The library refuses these too, but only says that they're invalid.
   file = io.open(input)
+  if file.stat().kind is not :file | :folder { fail file.error(:not_file) }
+  if io.stat(output)?.kind is some(:folder) { fail io.error(output, :is_folder) }
+
   var rows = List<Row>()
   io.save_with(output, add => {
     rows = fail_if_touched(file, () => {
