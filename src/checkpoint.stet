@@ -19,6 +19,9 @@ pub fn convert(input: Path, output: Path, choose: fn(Tensor) -> Precision) -> Li
   claim before io.save_with(path, _, _) { path == output }
   claim before write_copy(source, _, _, _) { source.name == input.display() }
 
+  // Nothing is saved over the copy, and no second one is added to it.
+  claim io.save_with.calls.size <= 1 and write_copy.calls.size <= 1
+
   // The rows are those of the copy that was saved.
   claim if succeeds {
     io.save_with returned _
@@ -135,6 +138,7 @@ spec fn has_a_read_failed() -> Bool {
 
 // Returns the header, and where the data starts.
 fn read_header(file: io.File) -> (Header, Size) {
+  claim never panics
   claim never uses files except [files.read]
   claim every contents: List<u8> {
     if succeeds and io.holds(file.name, contents) {
