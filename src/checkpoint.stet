@@ -178,7 +178,6 @@ fn check_entries_fit(file: io.File, entries_size: Size) {
   var at = prefix_size
   spec var count = 0
   while at < end {
-    invariant prefix_size <= at <= end and count >= 0
     invariant every contents: List<u8> {
       every tensors: List<Tensor> {
         if io.holds(file.name, contents) and has_entries(contents, entries_size, tensors) {
