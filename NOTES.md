@@ -3,6 +3,10 @@
 ## Open questions
 - **Which category wins when a value is unchanged, but is subnormal in its new type?** 2^-15 as a half float is both exact and newly subnormal, and the spec allows it only one category. It's counted as subnormal, because the spec asks for *every* element that becomes subnormal. It adds nothing to the largest error. An element that was subnormal already hasn't *become* so, and counts as exact, rounded or flushed.
 - **Is the largest error absolute or relative?** It's absolute, so it's `Infinity` for a tensor in which anything overflowed.
+- **Should the largest error be printed with more digits?** It has just enough to identify it as an `f32`, so 2^63 is 9223372000000000000. Read as a decimal or a double, it can be a hair below the true error, and a script that checks rule 2 that way would see it broken. Printing it as a double would cure that, with up to 17 digits.
+- **Should the input be read twice, to be sure that it didn't change?** A program that writes to it through a memory mapping may move none of its times. The copy then has some old weights and some new ones, and the run exits with 0. Comparing a hash from a second read would catch that, and would double the reading, so it isn't done.
+- **Should a new copy be as private as its original?** It gets the usual permissions of a new file, so other users may be able to read a copy of weights that they couldn't read before. `cp` would keep the original's.
+- **Should a report that's redirected to the input or the output be refused?** It isn't. With `> OUTPUT` the copy replaces the report, and with `>> INPUT` the report is added to the original. Both exit with 0.
 
 ## Rules that must always hold
 1. Every element is counted in exactly one of the five categories, so a tensor's counts add up to its element count.

@@ -30,7 +30,7 @@ The data is streamed, so a large tensor takes no more memory than a small one. O
 | exact | otherwise, its value is unchanged, or it was a NaN and still is |
 | rounded | it's none of those |
 
-The largest error is the greatest distance between an element's old and new values.
+The largest error is the greatest distance between an element's old and new values. It's printed with just enough digits to be read back as an `f32`.
 
 ## The format
 Numbers are unsigned, 8 bytes long and little-endian, except where it says otherwise. A file has:
@@ -55,18 +55,18 @@ For every checkpoint that's converted, however long its tensors are, if the inpu
 For every input:
 - It's refused exactly if its header isn't in the format above, a tensor's shape and type disagree with its byte length, a tensor runs past the end of the data, or two tensors share a byte. This supposes that it doesn't change, and that no read or write fails.
 - No bytes can crash the decoding of the header or that check, short of running out of memory.
-- Only the copy is written, and not until a check has found that it isn't the input.
+- Apart from the report and the messages, only the copy is written, and not until a check has found that it isn't the input.
 
-The proofs about the copy are of `write_copy`, and src/faithful.stet has what they say. They end where the bytes are handed to the library's `io.save_with`, and where the report's numbers become text. They only see bytes that go through `Written.write`, as all do now. They say nothing about a run that panics, and they assume that the library's claims are true.
+The proofs about the copy and about what's refused are of `write_copy`, and src/faithful.stet has what they say. They end where it hands on the bytes, and where the report's numbers become text. That the bytes then reach the file is only tested. They only see bytes that go through `Written.write`, as all do now. They say nothing about a run that panics, and they assume that the library's claims are true.
 
 ## What's only tested
 - That subtracting in `f32` gives the exact error. It's tried for every 16-bit element, and for a sample of `f32`s.
 - Which NaN a NaN becomes.
 - Which type the options and patterns choose for a tensor, the report's text, the messages and the exit codes.
-- That converting the data doesn't panic.
+- That converting the data doesn't panic. It does if the copy's data would be over 64 PiB.
 - That a damaged header is refused without loading the weights behind it.
 - That the run fails and saves nothing if the input changes. That's checked on every run, by the file's size and its modification and status change times. A write that moves none of them goes unnoticed, as one through a memory mapping can.
 - That a kill, a power cut or a failing disk leaves the earlier output or the whole new one, and that an unfinished copy is removed.
-- That a pipe, or a link to the input, is refused as the output.
+- That a pipe, a folder or a link to the input is refused as the output.
 
 The tests compare whole files with a slow model, and half floats with Python's. Tensors are converted in runs of 65,536 elements, so they try several runs for each pair of types. slow/huge.sh tries a tensor of over 2^32 elements.
