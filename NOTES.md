@@ -1,12 +1,7 @@
 # Notes
 
 ## Open questions
-- **Which category wins when a value is unchanged, but is subnormal in its new type?** 2^-15 as a half float is both exact and newly subnormal, and the spec allows it only one category. It's counted as subnormal, because the spec asks for *every* element that becomes subnormal. It adds nothing to the largest error. An element that was subnormal already hasn't *become* so, and counts as exact, rounded or flushed.
-- **Is the largest error absolute or relative?** It's absolute, so it's `Infinity` for a tensor in which anything overflowed.
-- **Should the largest error be printed with more digits?** It has just enough to identify it as an `f32`, so 2^63 is 9223372000000000000. Read as a decimal or a double, it can be a hair below the true error, and a script that checks rule 2 that way would see it broken. Printing it as a double would cure that, with up to 17 digits.
-- **Should the input be read twice, to be sure that it didn't change?** A program that writes to it through a memory mapping may move none of its times. The copy then has some old weights and some new ones, and the run exits with 0. Comparing a hash from a second read would catch that, and would double the reading, so it isn't done.
-- **Should a new copy be as private as its original?** It gets the usual permissions of a new file, so other users may be able to read a copy of weights that they couldn't read before. `cp` would keep the original's.
-- **Should a report that's redirected to the input or the output be refused?** It isn't. With `> OUTPUT` the copy replaces the report, and with `>> INPUT` the report is added to the original. Both exit with 0.
+None.
 
 ## Rules that must always hold
 1. Every element is counted in exactly one of the five categories, so a tensor's counts add up to its element count.
@@ -17,8 +12,17 @@
 6. Converting in pairs gives the same bytes and the same report as converting one element at a time.
 7. My original is never changed, and I never get half a copy.
 8. Every tensor is in the copy, whole, where the copy's header says.
+9. No saved copy has a tensor that's over a limit I gave.
+10. A tensor never gets a later type in its list when an earlier one meets the limits.
+11. The copy and the table are exactly what I'd get by naming the chosen types myself, with no limits.
 
 ## Other rules
+- A value that's unchanged but newly subnormal, such as 2^-15 as a half float, counts as subnormal and adds nothing to the largest error. One that was subnormal already counts as exact, rounded or flushed.
+- The largest error is absolute, so it's `Infinity` for a tensor in which anything overflowed.
+- The largest error is printed with just enough digits to identify it as an `f32`, so 2^63 is 9223372000000000000. Rule 2 is about that `f32`. Read as a decimal or a double, it can be a hair below the true error.
+- The input isn't read again just to be sure that it didn't change. So a write through a memory mapping that moves none of its times can give a copy with some old weights and some new ones, and exit code 0.
+- A new copy gets the usual permissions of a new file, even if its original is private.
+- A report that's redirected to the input or the output isn't refused. With `> OUTPUT` the copy replaces the report, and with `>> INPUT` the report is added to the original. Both exit with 0.
 - A tensor that keeps its type is copied bit for bit, and counts as all exact. In one that changes type, each NaN becomes that type's standard quiet NaN, and loses its sign and payload.
 - A shape with no dimensions has one element. An empty tensor overlaps nothing, but its offset can't be past the end of the data.
 - The input's tensors may be in any order, unaligned, with gaps between them or bytes after them. The copy's data is in the header's order, with nothing between or after.
@@ -27,3 +31,9 @@
 - An existing output is replaced, unless it's the input or a link to it.
 - The input has to be a regular file, and the output can't be a pipe. If the input changes while it's being read, the run fails and saves nothing. Renaming it or changing its permissions counts too. If it's removed, or another file is renamed over it, the copy is of the file that was opened.
 - Ctrl-C removes the unfinished copy. A kill or a power cut may leave it as a hidden file, which the next run with that output removes.
+- With a limit, the types are tried before the copy is written. If a tensor then costs something other than it did in its trial, the input has changed, whatever its times say. That keeps rule 9.
+- A refused checkpoint (exit code 1), an input that changes and an output that can't be created (both 2) come before "nothing fits" (4), and print no report.
+- An AMOUNT has no sign, and has digits on both sides of any point, so `+1`, `.5` and `5.` are refused. Only an error that isn't a percentage may have an exponent. One that's too small for an `f32` is 0, and `Infinity` is refused.
+- A limit that's given twice gets two lines in the report.
+- A list of several types needs a `--limit` even if it applies to no tensor. `f32,keep` repeats no word, even for an `f32` tensor.
+- The input's size in the report is that of the whole file, with any gaps and bytes after the tensors. The copy's is given even if it went to `/dev/null`.
