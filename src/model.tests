@@ -79,6 +79,12 @@ pub fn converted(from: Precision, to: Precision, elements: [Int]) -> (List<u8>, 
   (data_of(to, results), tally)
 }
 
+pub fn largest_magnitude(precision: Precision, elements: [Int]) -> F64 {
+  layout = layout_of(precision)
+  finite = elements.map(bits => bits % layout.sign).filter(bits => bits < layout.infinity)
+  layout.value(finite.max() else 0)
+}
+
 // Returns an element's bits. Ties and the ends of each type's range come up often.
 pub fn any_element(precision: Precision) -> Int {
   layout = layout_of(precision)
