@@ -3,29 +3,50 @@ import glob
 import ./header { Tensor }
 import ./precision { Precision }
 
-// `PATTERN=TYPE`. In the pattern, `*` matches any text, `?` matches one character, and a backslash
-// makes the next character literal.
-pub data Rule { pattern: Text, to: Precision }
+// A type's name, or `keep` for the tensor's own type.
+pub type Target = keep | named(Precision)
 
-pub Rule is Shown {
-  fn text(self) -> Text { "{@pattern}={@to.name}" }
-}
-
-pub Rule is FromText {
-  misfit = "must be PATTERN=TYPE, where TYPE is f32, f16 or bf16"
-
-  fn read(text: Str) -> Rule? {
-    (pattern, type_name) = text.cut_last('=')
-    Rule { pattern, to: try Precision.from_name(try type_name) }
+pub Target is Shown {
+  fn text(self) -> Text {
+    if self is :named(precision) { precision.name } else { "keep" }
   }
 }
 
-pub data Choice { rules: List<Rule>, fallback: Precision? }
+pub Target is FromText {
+  misfit = "must be f32, f16, bf16 or keep"
+
+  fn read(text: Str) -> Target? {
+    if text == "keep" { :keep } else { :named(try Precision.from_name(text)) }
+  }
+}
+
+fn Target.type_for(self, tensor: Tensor) -> Precision {
+  if self is :named(precision) { precision } else { tensor.precision }
+}
+
+// `PATTERN=TYPE`. In the pattern, `*` matches any text, `?` matches one character, and a backslash
+// makes the next character literal.
+pub data Rule { pattern: Text, to: Target }
+
+pub Rule is Shown {
+  fn text(self) -> Text { "{@pattern}={@to}" }
+}
+
+pub Rule is FromText {
+  misfit = "must be PATTERN=TYPE, where TYPE is f32, f16, bf16 or keep"
+
+  fn read(text: Str) -> Rule? {
+    (pattern, type_name) = text.cut_last('=')
+    Rule { pattern, to: try Target.read(try type_name) }
+  }
+}
+
+pub data Choice { rules: List<Rule>, fallback: Target? }
 
 // The first rule that matches wins. With no rule and no fallback, the tensor keeps its type.
 pub fn Choice.type_for(self, tensor: Tensor) -> Precision {
-  if @first_match(tensor.name) is some(i) { return @rules[i].to }
-  @fallback else tensor.precision
+  if @first_match(tensor.name) is some(i) { return @rules[i].to.type_for(tensor) }
+  @fallback?.type_for(tensor) else tensor.precision
 }
 
 // Returns the rules that decide none of these tensors, and so are probably mistyped or misplaced.

@@ -1,4 +1,4 @@
-fn choice_of(rules: [Str], fallback: Precision?) -> Choice {
+fn choice_of(rules: [Str], fallback: Target?) -> Choice {
   Choice { rules: rules.map(text => Rule.read(text) else panic("the rule is valid")), fallback }
 }
 
@@ -7,12 +7,12 @@ fn named(name: Str) -> Tensor {
 }
 
 test "a rule is split at its last equals sign" {
-  expect Rule.read("a=b*=bf16") == Rule { pattern: "a=b*", to: :bf16 }
+  expect Rule.read("a=b*=bf16") == Rule { pattern: "a=b*", to: :named(:bf16) }
   expect Rule.read(each("", "f16", "a=", "a=f8")) is none
 }
 
 test "the first rule that matches wins, and then the fallback" {
-  choice = choice_of(["*.norm=f32", "layer?.*=bf16"], :f16)
+  choice = choice_of(["*.norm=f32", "layer?.*=bf16"], :named(:f16))
   expect choice.type_for(named("layer1.norm")) == :f32
   expect choice.type_for(named("layer1.attention/key")) == :bf16
   expect choice.type_for(named("layer10.weight")) == :f16

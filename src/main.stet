@@ -4,10 +4,9 @@ import io
 import sockets
 import system
 import ./checkpoint
-import ./choice { Choice, Rule }
+import ./choice { Choice, Rule, Target }
 import ./header
 import ./layout
-import ./precision { Precision }
 import ./report
 
 // The copy is the only file that's ever written, and it's never the original.
@@ -21,7 +20,7 @@ claim before checkpoint.convert(original, target, _) {
 data Options {
   input: cli.File,
   output: cli.File,
-  to: Precision?,  // the type for each tensor that no --set matches
+  to: Target?,  // the type for each tensor that no --set matches: f32, f16, bf16 or keep
   // the type for names that match, with * and ? as wildcards. The first match wins
   set: List<Rule>,
 } where to is not none or not set.is_empty(), "--to or --set is needed"

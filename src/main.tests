@@ -8,6 +8,7 @@ import server/scenarios {
 import ./header { Tensor }
 import ./model
 import ./paired
+import ./precision { Precision }
 import ./report { Row }
 import ./tally { Tally }
 
@@ -78,6 +79,13 @@ test "a pattern overrides --to" with scenarios {
   with_input(sample(), () => {
     lines = run_command("in out --to f16 --set norm=f32").stdout.lines()
     expect lines[1].starts_with("weight  f32   f16") and lines[2].starts_with("norm    bf16  f32")
+  })
+}
+
+test "keep copies a tensor bit for bit" with scenarios {
+  with_input(sample(), () => {
+    expect run_command("in out {each("--to keep", "--to f16 --set *=keep")}").exit_code == 0
+    expect read_file_bytes("out") == sample()
   })
 }
 
