@@ -86,7 +86,40 @@ fn write_copy(
   }
 
   (original, data_start) = read_header(file)
-  targets = original.tensors.map(choose)
+  write_tensors(file, original, data_start, original.tensors.map(choose), edit written, add)
+}
+
+// Writes a header, and each tensor in its target's type.
+fn write_tensors(
+  file: io.File,
+  original: Header,
+  data_start: Size,
+  targets: [Precision],
+  edit written: Written,
+  add: fn([u8]) fails io.Error,
+) -> List<Row> {
+  require targets.size == original.tensors.size
+  proved require written.bytes.is_empty()
+  claim never uses files except [files.read, add]
+  claim if succeeds { result.size == targets.size }
+  claim if succeeds {
+    every i in 0..targets.size { result[i].to == targets[i] }
+  }
+
+  claim every contents: List<u8> {
+    if succeeds and is_read(file, contents, original, data_start) {
+      any copies: List<Tensor> {
+        is_faithful(contents, original.tensors, written.bytes, copies, result)
+      }
+    }
+  }
+
+  claim every contents: List<u8> {
+    if is_read(file, contents, original, data_start) {
+      succeeds or has_a_read_failed() or Written.write failed _
+    }
+  }
+
   copies = retyped(original, targets).tensors
   written.write(layout.encode(copies), add)
 
@@ -101,14 +134,12 @@ fn write_copy(
     }
 
     invariant every contents: List<u8> {
-      if io.holds(file.name, contents) {
-        is_checkpoint(contents, original.tensors)
-          and data_start == header_bytes(original.tensors).size
-          and every k in 0..i {
-            input = data_of(contents, data_start, original.tensors[k])
-            output = data_of(written.bytes, copy_start, copies[k])
-            is_row_true(rows[k], original.tensors[k], input, copies[k], output)
-          }
+      if is_read(file, contents, original, data_start) {
+        every k in 0..i {
+          input = data_of(contents, data_start, original.tensors[k])
+          output = data_of(written.bytes, copy_start, copies[k])
+          is_row_true(rows[k], original.tensors[k], input, copies[k], output)
+        }
       }
     }
 
@@ -124,12 +155,19 @@ fn write_copy(
   }
 
   prove every contents: List<u8> {
-    if io.holds(file.name, contents) {
+    if is_read(file, contents, original, data_start) {
       is_faithful(contents, original.tensors, written.bytes, copies, rows)
     }
   }
 
   rows
+}
+
+// Whether the file has these contents, which have this header.
+spec fn is_read(file: io.File, contents: [u8], original: Header, data_start: Int) -> Bool {
+  io.holds(file.name, contents)
+    and is_checkpoint(contents, original.tensors)
+    and data_start == header_bytes(original.tensors).size
 }
 
 spec fn has_a_read_failed() -> Bool {
