@@ -1,15 +1,53 @@
-// The table that says what a conversion cost.
+// The table that says what a conversion cost, and the lines that say which limits it was over.
 import printf
 import unicode { Align }
+import ./limit { Limit }
 import ./precision { Precision }
 import ./tally { Category, Tally }
 
-pub data Row { name: Text, from: Precision, to: Precision, tally: Tally }
+// `magnitude` is the largest finite one among the original elements, or 0 if no limit needs it.
+pub data Row { name: Text, from: Precision, to: Precision, tally: Tally, magnitude: F32 = 0.0 }
+
+pub fn Row.is_over(self, limit: Limit) -> Bool { limit.is_exceeded_by(@tally, @magnitude) }
+
+pub data Report {
+  rows: List<Row>,
+  trials: List<List<Row>>,  // Each tensor's row in each type that was tried, if there are limits
+  input_size: Int,
+  copy_size: Int?,  // This is none if a tensor fits no type, so that there's no copy.
+}
 
 // A name of more bytes than this juts out of its column, so that every line isn't padded to it.
 const max_aligned_name = 200
 
 fn Row.juts_out(self) -> Bool { @name.size > max_aligned_name }
+
+// The table leaves out some invisible marks, which a name that juts out of it has as U+FFFD.
+fn Row.shown_name(self) -> Text {
+  if @juts_out() { return printf.replace_control_chars(@name) }
+  unicode.format_table([[@name]], []).trim_suffix("\n")
+}
+
+pub fn Report.format(self, limits: [Limit]) -> Text {
+  var output = format(@rows)
+  if limits.is_empty() { return output }
+
+  for tried in @trials {
+    for row in tried {
+      for limit in limits {
+        if row.is_over(limit) {
+          output.add("{row.shown_name()}: {row.to.name} is over {limit}\n")
+        }
+      }
+    }
+  }
+
+  if @copy_size is some(size) {
+    output.add("size: {@input_size} bytes before, {size} after\n")
+  }
+
+  output
+}
 
 // Returns a line for each tensor, between the headings and a line of totals.
 pub fn format(rows: [Row]) -> Text {
@@ -28,7 +66,7 @@ pub fn format(rows: [Row]) -> Text {
   var output = ""
   for i, line in aligned.lines() {
     if rows.get(i - 1) is some(row) and row.juts_out() {
-      output.add("{printf.replace_control_chars(row.name)}  {line.trim_start()}\n")
+      output.add("{row.shown_name()}  {line.trim_start()}\n")
     } else {
       output.add("{line}\n")
     }

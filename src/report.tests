@@ -52,3 +52,55 @@ test "each tensor has a whole line, which no other name makes long" (sizes: List
 
   expect lines[0].size <= 300 and lines[counts.size + 1].size <= 300
 }
+
+fn limits_of(texts: [Str]) -> List<Limit> {
+  texts.map(text => Limit.read(text) else panic("the limit is valid"))
+}
+
+test "the limits that were passed follow the table, by tensor, then type, then limit" {
+  a = Row { ..row_named("a"), tally: Tally { flushed: 1, largest_error: 0.5 } }
+  a_wider = Row { ..a, to: :bf16, tally: Tally { rounded: 1, largest_error: 0.25 } }
+  (a_kept, b) = (Row { ..row_named("a"), to: :f32 }, Row { ..a, name: "b" })
+  limits = limits_of(["flushed=00", "overflowed=0", "error=1E-1"])
+  report = Report {
+    rows: [a_kept, b],
+    trials: [[a, a_wider, a_kept], [b]],
+    input_size: 9,
+    copy_size: none,
+  }
+
+  lines = """
+    a: f16 is over flushed=00
+    a: f16 is over error=1E-1
+    a: bf16 is over error=1E-1
+    b: f16 is over flushed=00
+    b: f16 is over error=1E-1
+
+    """
+
+  expect report.format(limits) == format(report.rows) + lines
+}
+
+test "the sizes come last, and only with a limit" {
+  rows: List<Row> = [row_named("a")]
+  report = Report { rows, trials: [rows], input_size: 209, copy_size: 191 }
+  expect report.format([]) == format(rows)
+  expect report.format(limits_of(["error=0"]))
+    == format(rows) + "size: 209 bytes before, 191 after\n"
+}
+
+test "a name is shown below the table as it is in it" {
+  (name, in_column, jutting) = each(
+    ("", "", ""),
+    (" a ", " a ", " a "),
+    ("a\nsize\u{1b}", "a\u{fffd}size\u{fffd}", "a\u{fffd}size\u{fffd}"),
+    ("a\u{200e}b", "ab", "a\u{fffd}b"),
+  )
+
+  padding = "x".repeat(each(0, max_aligned_name))
+  shown = padding + if padding.is_empty() { in_column } else { jutting }
+  rows: List<Row> = [Row { ..row_named(padding + name), tally: Tally { flushed: 1 } }]
+  report = Report { rows, trials: [rows], input_size: 0, copy_size: none }
+  lines = report.format(limits_of(["flushed=0"])).lines().map(line => "{line}")
+  expect lines[1].starts_with("{shown}  ") and lines[3..] == ["{shown}: f16 is over flushed=0"]
+}
