@@ -6,28 +6,38 @@ import ./faithful { data_of, end_of, is_checkpoint, is_copied, is_faithful, is_p
 import ./format { entries_bytes, entry_bytes, header_bytes }
 import ./header { Header, Tensor }
 import ./layout { Damage, prefix_size }
+import ./limit { Limit, needs_magnitude }
+import ./magnitude { largest_in_run }
 import ./paired { convert_run, max_count }
 import ./precision { Precision }
-import ./report { Row }
+import ./report { Report, Row }
 import ./tally { Tally }
 import ./written { Written }
 
+// A tensor is over a limit in every type that it may have.
+pub data NothingFits { report: Report }
+
 // Saves a copy in which each tensor has the type that's chosen for it, and returns what that cost.
 // If it fails, whatever was at `output` is left as it was.
-pub fn convert(input: Path, output: Path, choose: fn(Tensor) -> Precision) -> List<Row> {
+pub fn convert(
+  input: Path,
+  output: Path,
+  choose: fn(Tensor) -> Precision,
+  limits: [Limit],
+) -> Report {
   claim never uses files except [files.read, io.save_with]
   claim before io.save_with(path, _, _) { path == output }
-  claim before write_copy(source, _, _, _) { source.name == input.display() }
+  claim before write_copy(source, _, _, _, _) { source.name == input.display() }
 
   // Nothing is saved over the copy, and no second one is added to it.
   claim io.save_with.calls.size <= 1 and write_copy.calls.size <= 1
 
-  // The rows are those of the copy that was saved.
+  // The report is that of the copy that was saved.
   claim if succeeds {
     io.save_with returned _
       and write_copy never failed
-      and last write_copy returned rows
-      and identical(rows, result)
+      and last write_copy returned report
+      and identical(report, result)
   }
 
   // The library refuses these too, but only says that they're invalid.
@@ -35,15 +45,18 @@ pub fn convert(input: Path, output: Path, choose: fn(Tensor) -> Precision) -> Li
   if file.stat().kind is not :file | :folder { fail file.error(:not_file) }
   if io.stat(output)?.kind is some(:folder) { fail io.error(output, :is_folder) }
 
-  var rows = List<Row>()
+  var report = Report { rows: [], trials: [], input_size: 0, copy_size: none }
   io.save_with(output, add => {
-    rows = fail_if_touched(file, () => {
+    report = fail_if_touched(file, () => {
       var written = Written()
-      write_copy(file, choose, edit written, add)
+      write_copy(file, choose, limits, edit written, add)
     })
+
+    // This comes after the check, since a changed input may be why nothing fits.
+    if report.copy_size is none { fail NothingFits { report } }
   })
 
-  rows
+  report
 }
 
 // `fail_if_changed` goes by the modification time, which a writer can put back. It can't do that to
@@ -60,17 +73,18 @@ fn fail_if_touched<T: Owned, E>(file: io.File, work: fn() -> T fails E | io.Erro
 fn write_copy(
   file: io.File,
   choose: fn(Tensor) -> Precision,
+  limits: [Limit],
   edit written: Written,
   add: fn([u8]) fails io.Error,
-) -> List<Row> {
+) -> Report {
   proved require written.bytes.is_empty()
   claim never uses files except [files.read, add]
   claim every contents: List<u8> {
-    if succeeds and io.holds(file.name, contents) {
+    if succeeds and result.copy_size is not none and io.holds(file.name, contents) {
       any originals: List<Tensor> {
         any copies: List<Tensor> {
-          is_faithful(contents, originals, written.bytes, copies, result)
-            and every i in 0..result.size { result[i].to == choose(originals[i]) }
+          is_faithful(contents, originals, written.bytes, copies, result.rows)
+            and every i in 0..result.rows.size { result.rows[i].to == choose(originals[i]) }
         }
       }
     }
@@ -86,7 +100,60 @@ fn write_copy(
   }
 
   (original, data_start) = read_header(file)
-  write_tensors(file, original, data_start, original.tensors.map(choose), edit written, add)
+  input_size = data_start + original.data_size
+  if limits.is_empty() {
+    targets = original.tensors.map(choose)
+    rows = write_tensors(file, original, data_start, targets, limits, edit written, add)
+    return Report { rows, trials: [], input_size, copy_size: written.size }
+  }
+
+  trials = try_tensors(file, original, data_start, choose, limits)
+  planned = trials.map(tried => tried[tried.size - 1])
+  if not planned.all(row => row.meets(limits)) {
+    return Report { rows: planned, trials, input_size, copy_size: none }
+  }
+
+  // A write through a memory mapping may move none of the file's times. It mustn't put a tensor
+  // over a limit after its trial.
+  targets = planned.map(row => row.to)
+  rows = write_tensors(file, original, data_start, targets, limits, edit written, add)
+  if rows != planned { fail file.error(:changed) }
+  Report { rows, trials, input_size, copy_size: written.size }
+}
+
+// Returns each tensor's row in each type that was tried.
+fn try_tensors(
+  file: io.File,
+  original: Header,
+  data_start: Size,
+  choose: fn(Tensor) -> Precision,
+  limits: [Limit],
+) -> List<List<Row>> {
+  var trials = List<List<Row>>(), buffers = Buffers {}
+  for tensor in original.tensors {
+    trials.push([try_type(file, data_start, tensor, choose(tensor), limits, edit buffers)])
+  }
+
+  trials
+}
+
+// Returns the row that the tensor would have in this type.
+fn try_type(
+  file: io.File,
+  data_start: Size,
+  tensor: Tensor,
+  to: Precision,
+  limits: [Limit],
+  edit buffers: Buffers,
+) -> Row {
+  // Keeping a type costs nothing, whatever the data is.
+  if to == tensor.precision {
+    tally = Tally { exact: Int(tensor.element_count()) }
+    return Row { name: tensor.name, from: to, to, tally }
+  }
+
+  var dropped = Written()
+  write_tensor(file, data_start, tensor, to, limits, edit buffers, edit dropped, _ => {})
 }
 
 // Writes a header, and each tensor in its target's type.
@@ -95,6 +162,7 @@ fn write_tensors(
   original: Header,
   data_start: Size,
   targets: [Precision],
+  limits: [Limit],
   edit written: Written,
   add: fn([u8]) fails io.Error,
 ) -> List<Row> {
@@ -144,8 +212,17 @@ fn write_tensors(
     }
 
     spec earlier = written.bytes
-    tally = write_tensor(file, data_start, tensor, targets[i], edit buffers, edit written, add)
-    rows.push(Row { name: tensor.name, from: tensor.precision, to: targets[i], tally })
+    row = write_tensor(
+      file,
+      data_start,
+      tensor,
+      targets[i],
+      limits,
+      edit buffers,
+      edit written,
+      add,
+    )
+    rows.push(row)
     prove tensor.element_count() == header.product(tensor.shape)
     prove written.bytes.size == earlier.size + copies[i].byte_length
     prove data_of(written.bytes, copy_start, copies[i]) == written.bytes[earlier.size..]
@@ -309,13 +386,21 @@ fn write_tensor(
   data_start: Size,
   tensor: Tensor,
   to: Precision,
+  limits: [Limit],
   edit buffers: Buffers,
   edit written: Written,
   add: fn([u8]) fails io.Error,
-) -> Tally {
+) -> Row {
   spec start = old written.bytes.size
   claim never uses files except [files.read, add]
-  claim if succeeds { result.total() == tensor.element_count() }
+  claim if succeeds {
+    result.name == tensor.name and result.from == tensor.precision
+  }
+
+  claim if succeeds {
+    result.to == to and result.tally.total() == tensor.element_count()
+  }
+
   claim if succeeds {
     (old written.bytes).is_prefix_of(written.bytes)
       and written.bytes.size == start + tensor.element_count() * to.width
@@ -324,7 +409,14 @@ fn write_tensor(
   claim every contents: List<u8> {
     if succeeds and io.holds(file.name, contents) {
       data = data_of(contents, data_start, tensor)
-      is_copied(written.bytes[start..], result, tensor.precision, to, data, tensor.element_count())
+      is_copied(
+        written.bytes[start..],
+        result.tally,
+        tensor.precision,
+        to,
+        data,
+        tensor.element_count(),
+      )
     }
   }
 
@@ -336,7 +428,7 @@ fn write_tensor(
   }
 
   (from, element_count) = (tensor.precision, Int(tensor.element_count()))
-  var tally = Tally {}, first = 0
+  var tally = Tally {}, magnitude = F32(0.0), first = 0
   while first < element_count {
     // Each element before this run has been counted once, and written once.
     invariant tally.total() == first and first <= element_count
@@ -391,10 +483,13 @@ fn write_tensor(
       }
 
       tally = tally.plus(cost)
+      if needs_magnitude(limits) {
+        magnitude = max(magnitude, largest_in_run(from, count, input))
+      }
     }
 
     first += count
   }
 
-  tally
+  Row { name: tensor.name, from, to, tally, magnitude }
 }

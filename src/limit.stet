@@ -67,6 +67,10 @@ fn is_digits(text: Str) -> Bool {
   not text.is_empty() and text.bytes.all(byte => byte.is_digit())
 }
 
+pub fn needs_magnitude(limits: [Limit]) -> Bool {
+  limits.any(limit => limit.bound is :share_of_magnitude(_))
+}
+
 // `magnitude` is the largest finite one among the tensor's original elements.
 pub fn Limit.is_exceeded_by(self, tally: Tally, magnitude: F32) -> Bool {
   match @bound {

@@ -7,12 +7,13 @@ import ./checkpoint
 import ./choice { Choice, Rule, Target }
 import ./header
 import ./layout
+import ./limit { Limit }
 import ./report
 
 // The copy is the only file that's ever written, and it's never the original.
 claim never uses files except [files.read, checkpoint.convert]
 
-claim before checkpoint.convert(original, target, _) {
+claim before checkpoint.convert(original, target, _, _) {
   io.is_same_file(original, target) returned false
 }
 
@@ -23,15 +24,25 @@ data Options {
   to: Target?,  // the type for each tensor that no --set matches: f32, f16, bf16 or keep
   // the type for names that match, with * and ? as wildcards. The first match wins
   set: List<Rule>,
+  // the most rounded, overflowed, subnormal or flushed elements, or error, that a tensor may have.
+  // AMOUNT is a number or a percentage
+  limit: List<Limit>,
 } where to is not none or not set.is_empty(), "--to or --set is needed"
 
 Options is cli.Cli {
-  input as "INPUT", output as "OUTPUT", to as "--to TYPE", set as "--set PATTERN=TYPE"
+  input as "INPUT",
+  output as "OUTPUT",
+  to as "--to TYPE",
+  set as "--set PATTERN=TYPE",
+  limit as "--limit WHAT=AMOUNT"
 }
 
 const exit_refused: u8 = 1
 const exit_trouble: u8 = 2
 const exit_report_lost: u8 = 3
+const exit_nothing_fits: u8 = 4
+
+const nothing_fits = "nothing was saved, since a tensor is over a limit in every type of its list"
 
 fn complain(exit_code: u8, message: Str) -> u8 {
   io.report(exit_code, "tensorconv: {system.unquoted_line(message)}")
@@ -44,16 +55,29 @@ fn run(options: Options) -> u8 {
   }
 
   choice = Choice { rules: options.set, fallback: options.to }
-  rows = checkpoint.convert(input, output, tensor => choice.type_for(tensor))
-  for rule in choice.unused_rules(rows.map(row => row.name)) {
+  findings = checkpoint.convert(
+    input,
+    output,
+    tensor => choice.type_for(tensor),
+    options.limit,
+  ) catch checkpoint.NothingFits(unsaved) {
+    unsaved.report
+  }
+
+  for rule in choice.unused_rules(findings.rows.map(row => row.name)) {
     Log.line("tensorconv: warning: --set {system.unquoted_line(rule.text())} applied to no tensor")
   }
 
-  io.write_stdout(report.format(rows)) catch e {
-    return complain(exit_report_lost, "the copy was saved, but the report was lost: {e}")
+  is_saved = findings.copy_size is not none
+  io.write_stdout(findings.format(options.limit)) catch e {
+    if is_saved {
+      return complain(exit_report_lost, "the copy was saved, but the report was lost: {e}")
+    }
+
+    return complain(exit_nothing_fits, "{nothing_fits}, and the report was lost: {e}")
   }
 
-  0
+  if is_saved { 0 } else { complain(exit_nothing_fits, nothing_fits) }
 }
 
 fn run_or_complain(options: Options) -> u8 {

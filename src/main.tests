@@ -344,3 +344,102 @@ test "an input that changes during the run is never mixed with the new one" with
 test "two runs with one output act as if one ran after the other" with scenarios {
   with_input(sample(), () => check_concurrent("in out --to f16", "in out --to bf16"))
 }
+
+fn singles(values: [F32]) -> List<u8> {
+  model.data_of(:f32, values.map(value => Int(value.bits())))
+}
+
+// Each tensor is a name, a type and its data.
+fn packed(parts: [(Str, Precision, List<u8>)]) -> List<u8> {
+  var tensors = List<Tensor>(), data = List<u8>()
+  for (name, precision, bytes) in parts {
+    tensors.push(vector(name, precision, data.size, bytes.size / precision.width))
+    data.extend(bytes)
+  }
+
+  file_of(tensors, data)
+}
+
+// As half floats, one of the weights is rounded, and the mask overflows.
+fn weights() -> List<u8> {
+  model.data_of(:f32, [0x3f00_0000, 0x3f00_2000, 0x3e4c_4c4c, 0x4000_0000])
+}
+
+fn mask() -> List<u8> { model.data_of(:f32, [0, 0x4e6e_6b28]) }
+
+fn nothing_saved(stdout: Str) -> CommandResult {
+  message = "nothing was saved, since a tensor is over a limit in every type of its list"
+  CommandResult { ..failure(4, message), stdout }
+}
+
+test "a pasted error is met, and an empty tensor is over no limit" with scenarios {
+  with_input(packed([("w", :f32, weights()), ("none", :f32, [])]), () => {
+    command = "in /dev/null --to f16 --limit error=0.000046908855 --limit subnormal=0%"
+    expect run_command(command) == CommandResult {
+      stdout: """
+        tensor  from  to   elements  exact  rounded  overflowed  subnormal  flushed   largest error
+        w       f32   f16         4      3        1           0          0        0  0.000046908855
+        none    f32   f16         0      0        0           0          0        0               0
+        total   -     -           4      3        1           0          0        0  0.000046908855
+        size: 119 bytes before, 111 after
+
+        """,
+    }
+  })
+}
+
+test "a tensor that's over a limit leaves the output as it was" with scenarios {
+  with_input(sample(), () => {
+    table = run_command("in /dev/null --to f16").stdout
+    write_file("out", "earlier")
+    expect run_command("in {each("out", "new", "/dev/null")} --to f16 --limit overflowed=0")
+      == nothing_saved(table + "weight: f16 is over overflowed=0\n")
+    expect scenarios.read_file("out") == "earlier" and read_file_bytes("new") is none
+  })
+}
+
+test "nothing fits, even if the report is lost" with scenarios {
+  with_input(sample(), () => {
+    process = start_command("in out --to f16 --limit overflowed=0")
+    process.close_output()
+    expect process.wait_for_exit(1m) == 4
+    expect read_file_bytes("out") is none
+  })
+}
+
+test "a limit is on each tensor, and the input's size has its spare bytes" with scenarios {
+  with_input(packed([("a", :f32, weights()), ("b", :f32, weights())]) + [0xee], () => {
+    result = run_command("in out --to f16 --limit rounded=1")
+    expect result.exit_code == 0 and result.stdout.ends_with("size: 133 bytes before, 116 after\n")
+  })
+}
+
+// The error is 1, and the magnitude is 4096.
+test "an error's share is of the largest magnitude, whichever run that's in" with scenarios {
+  var data = List.filled(4 * (2 * paired.max_count + 1), u8(0))
+  data.store_le32(4, F32(2049.0).bits())
+  data.store_le32(4 * each(0..3) * paired.max_count, F32(-4096.0).bits())
+  with_input(packed([("w", :f32, data)]), () => {
+    expect run_command("in out --to f16 --limit error=0.024414%").exit_code == 4
+    expect run_command("in out --to f16 --limit error=0.024415%").exit_code == 0
+  })
+}
+
+test "a limit doesn't change how a run goes wrong" with scenarios {
+  with_input(sample(), () => {
+    options = "--to f16 --limit overflowed=0"
+    expect run_command("in missing/out {options}") == run_command("in missing/out --to f16")
+    write_file("in", sample()[..sample().size - 1])
+    expect run_command("in out {options}")
+      == failure(1, "in: tensor 'norm' runs past the end of the file")
+  })
+}
+
+test "a wrong limit is a mistake on the command line" with scenarios {
+  with_input(sample(), () => {
+    result = run_command("in out --to f16 --limit {each("flushed=1.5", "exact=1", "error=1e39")}")
+    expect result.exit_code == 2 and result.stdout == "" and result.stderr.contains("--limit")
+    expect run_command("in out --limit flushed=1").exit_code == 2
+    expect read_file_bytes("out") is none
+  })
+}

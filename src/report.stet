@@ -10,6 +10,8 @@ pub data Row { name: Text, from: Precision, to: Precision, tally: Tally, magnitu
 
 pub fn Row.is_over(self, limit: Limit) -> Bool { limit.is_exceeded_by(@tally, @magnitude) }
 
+pub fn Row.meets(self, limits: [Limit]) -> Bool { not limits.any(limit => @is_over(limit)) }
+
 pub data Report {
   rows: List<Row>,
   trials: List<List<Row>>,  // Each tensor's row in each type that was tried, if there are limits

@@ -1,8 +1,9 @@
 // Lets claims say which bytes have gone to the copy, since they can't name a callback's calls.
 import io
 
-// The bytes exist only in proofs, so this takes no memory.
-pub type Written { pub readonly bytes: ProofOnly<List<u8>> }
+// The bytes exist only in proofs, so they take no memory.
+pub type Written { pub readonly bytes: ProofOnly<List<u8>>, pub readonly size: Int = 0 }
+  claim @size == @bytes.size
 
 pub fn Written.new() -> Written { Written { bytes: proof_only([]) } }
 
@@ -12,6 +13,7 @@ pub fn Written.write(edit self, piece: [u8], add: fn([u8]) fails io.Error) {
 
   add(piece)
   @bytes = proof_only(@bytes + piece)
+  @size += piece.size
 }
 
 // The claim on `write` is only about the record. This proves that `add` gets those same bytes.
