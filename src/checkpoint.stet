@@ -1,6 +1,7 @@
 // Converts a checkpoint file a run of elements at a time, so that its size doesn't affect memory.
 import file_details
 import io
+import ./choice { Candidates }
 import ./elements
 import ./faithful { data_of, end_of, is_checkpoint, is_copied, is_faithful, is_packed, is_row_true }
 import ./format { entries_bytes, entry_bytes, header_bytes }
@@ -17,12 +18,12 @@ import ./written { Written }
 // A tensor is over a limit in every type that it may have.
 pub data NothingFits { report: Report }
 
-// Saves a copy in which each tensor has the type that's chosen for it, and returns what that cost.
-// If it fails, whatever was at `output` is left as it was.
+// Saves a copy in which each tensor has the first of its candidates that meets the limits, and
+// returns what that cost. If it fails, whatever was at `output` is left as it was.
 pub fn convert(
   input: Path,
   output: Path,
-  choose: fn(Tensor) -> Precision,
+  choose: fn(Tensor) -> Candidates,
   limits: [Limit],
 ) -> Report {
   claim never uses files except [files.read, io.save_with]
@@ -72,7 +73,7 @@ fn fail_if_touched<T: Owned, E>(file: io.File, work: fn() -> T fails E | io.Erro
 
 fn write_copy(
   file: io.File,
-  choose: fn(Tensor) -> Precision,
+  choose: fn(Tensor) -> Candidates,
   limits: [Limit],
   edit written: Written,
   add: fn([u8]) fails io.Error,
@@ -84,7 +85,7 @@ fn write_copy(
       any originals: List<Tensor> {
         any copies: List<Tensor> {
           is_faithful(contents, originals, written.bytes, copies, result.rows)
-            and every i in 0..result.rows.size { result.rows[i].to == choose(originals[i]) }
+            and every i in 0..result.rows.size { choose(originals[i]).has(result.rows[i].to) }
         }
       }
     }
@@ -102,7 +103,7 @@ fn write_copy(
   (original, data_start) = read_header(file)
   input_size = data_start + original.data_size
   if limits.is_empty() {
-    targets = original.tensors.map(choose)
+    targets = original.tensors.map(tensor => choose(tensor)[0])
     rows = write_tensors(file, original, data_start, targets, limits, edit written, add)
     return Report { rows, trials: [], input_size, copy_size: written.size }
   }
@@ -126,15 +127,33 @@ fn try_tensors(
   file: io.File,
   original: Header,
   data_start: Size,
-  choose: fn(Tensor) -> Precision,
+  choose: fn(Tensor) -> Candidates,
   limits: [Limit],
 ) -> List<List<Row>> {
   var trials = List<List<Row>>(), buffers = Buffers {}
   for tensor in original.tensors {
-    trials.push([try_type(file, data_start, tensor, choose(tensor), limits, edit buffers)])
+    trials.push(try_types(file, data_start, tensor, choose(tensor), limits, edit buffers))
   }
 
   trials
+}
+
+// Returns the tensor's row in each type, up to the first that meets the limits.
+fn try_types(
+  file: io.File,
+  data_start: Size,
+  tensor: Tensor,
+  types: Candidates,
+  limits: [Limit],
+  edit buffers: Buffers,
+) -> List<Row> {
+  var tried = List<Row>()
+  for i, to in types {
+    tried.push(try_type(file, data_start, tensor, to, limits, edit buffers))
+    if tried[i].meets(limits) { break }
+  }
+
+  tried
 }
 
 // Returns the row that the tensor would have in this type.

@@ -4,7 +4,7 @@ import io
 import sockets
 import system
 import ./checkpoint
-import ./choice { Choice, Rule, Target }
+import ./choice { Choice, Rule, Targets }
 import ./header
 import ./layout
 import ./limit { Limit }
@@ -21,13 +21,21 @@ claim before checkpoint.convert(original, target, _, _) {
 data Options {
   input: cli.File,
   output: cli.File,
-  to: Target?,  // the type for each tensor that no --set matches: f32, f16, bf16 or keep
-  // the type for names that match, with * and ? as wildcards. The first match wins
+  // the type for each tensor that no --set matches: f32, f16, bf16 or keep. Of a list, such as
+  // f16,bf16,keep, it gets the first that's over no limit
+  to: Targets?,
+  // the type or list for names that match, with * and ? as wildcards. The first match wins
   set: List<Rule>,
   // the most rounded, overflowed, subnormal or flushed elements, or error, that a tensor may have.
   // AMOUNT is a number or a percentage
   limit: List<Limit>,
-} where to is not none or not set.is_empty(), "--to or --set is needed"
+}
+  where to is not none or not set.is_empty(), "--to or --set is needed",
+    not limit.is_empty() or not has_a_list(to, set), "a list of several types needs a --limit"
+
+fn has_a_list(to: Targets?, set: [Rule]) -> Bool {
+  (to is some(targets) and targets.has_several()) or set.any(rule => rule.to.has_several())
+}
 
 Options is cli.Cli {
   input as "INPUT",
@@ -58,7 +66,7 @@ fn run(options: Options) -> u8 {
   findings = checkpoint.convert(
     input,
     output,
-    tensor => choice.type_for(tensor),
+    tensor => choice.types_for(tensor),
     options.limit,
   ) catch checkpoint.NothingFits(unsaved) {
     unsaved.report

@@ -443,3 +443,108 @@ test "a wrong limit is a mistake on the command line" with scenarios {
     expect read_file_bytes("out") is none
   })
 }
+
+test "each tensor gets the first type that's over no limit" with scenarios {
+  tiny = model.data_of(:f32, [0x3000_0000, 0x3040_0000, 0x3800_0000, 0x3c00_0000])
+  with_input(packed([("w", :f32, weights()), ("m", :f32, mask()), ("v", :f32, tiny)]), () => {
+    command = "in out --to f16,bf16,keep --limit overflowed=0 --limit flushed=1%"
+    expect run_command(command) == CommandResult {
+      stdout: """
+        tensor  from  to    elements  exact  rounded  overflowed  subnormal  flushed   largest error
+        w       f32   f16          4      3        1           0          0        0  0.000046908855
+        m       f32   bf16         2      1        1           0          0        0         1755648
+        v       f32   bf16         4      4        0           0          0        0               0
+        total   -     -           10      8        2           0          0        0         1755648
+        m: f16 is over overflowed=0
+        v: f16 is over flushed=1%
+        size: 182 bytes before, 162 after
+
+        """,
+    }
+  })
+}
+
+test "a tensor that fits no type shows its last, and the rest are still reported" with scenarios {
+  with_input(packed([("m", :f32, mask()), ("w", :f32, weights())]), () => {
+    command = "in out --to f16,keep --set m*=f16,bf16 --limit error=0.001 --limit overflowed=0"
+    expect run_command(command) == nothing_saved("""
+      tensor  from  to    elements  exact  rounded  overflowed  subnormal  flushed   largest error
+      m       f32   bf16         2      1        1           0          0        0         1755648
+      w       f32   f16          4      3        1           0          0        0  0.000046908855
+      total   -     -            6      4        2           0          0        0         1755648
+      m: f16 is over error=0.001
+      m: f16 is over overflowed=0
+      m: bf16 is over error=0.001
+
+      """)
+    expect read_file_bytes("out") is none
+  })
+}
+
+test "a cost that equals the amount isn't over it" with scenarios {
+  a = model.data_of(:f32, [0x3000_0000, 0x3f00_0000, 0x3f00_0000, 0x3f00_0000])
+  with_input(packed([("a", :f32, a), ("b", :f32, copy a[..12])]), () => {
+    limits = "--limit flushed=1 --limit flushed=25% --limit flushed=33.333333%"
+    expect run_command("in out --to f16,keep {limits}") == CommandResult {
+      stdout: """
+        tensor  from  to   elements  exact  rounded  overflowed  subnormal  flushed  largest error
+        a       f32   f16         4      3        0           0          0        1   4.656613e-10
+        b       f32   f32         3      3        0           0          0        0              0
+        total   -     -           7      6        0           0          0        1   4.656613e-10
+        b: f16 is over flushed=25%
+        b: f16 is over flushed=33.333333%
+        size: 128 bytes before, 120 after
+
+        """,
+    }
+  })
+}
+
+test "an error's share leaves out infinities and NaNs" with scenarios {
+  p = model.data_of(:f16, [0x3c01, 0x4000, 0x7c00])
+  q = model.data_of(:f16, [0x3c01, 0x7c00, 0x7e01])
+  with_input(packed([("p", :f16, p), ("q", :f16, q)]), () => {
+    expect run_command("in out --to bf16,keep --limit error=0.05%") == CommandResult {
+      stdout: """
+        tensor  from  to    elements  exact  rounded  overflowed  subnormal  flushed  largest error
+        p       f16   bf16         3      2        1           0          0        0   0.0009765625
+        q       f16   f16          3      3        0           0          0        0              0
+        total   -     -            6      5        1           0          0        0   0.0009765625
+        q: bf16 is over error=0.05%
+        size: 112 bytes before, 112 after
+
+        """,
+    }
+  })
+}
+
+test "keep needs no limit, and shows the tensor's own type" with scenarios {
+  q = model.data_of(:f16, [0x3c01, 0x7c00, 0x7e01])
+  with_input(packed([("w", :f32, weights()), ("q", :f16, q)]), () => {
+    expect run_command("in out --to keep --set w=bf16") == CommandResult {
+      stdout: """
+        tensor  from  to    elements  exact  rounded  overflowed  subnormal  flushed  largest error
+        w       f32   bf16         4      2        2           0          0        0  0.00048828125
+        q       f16   f16          3      3        0           0          0        0              0
+        total   -     -            7      5        2           0          0        0  0.00048828125
+
+        """,
+    }
+  })
+}
+
+test "a list of several types needs a limit" with scenarios {
+  with_input(sample(), () => {
+    options = each("--to f16,bf16", "--set weight=f16,keep", "--to f16 --set typo=f16,keep")
+    expect run_command("in out {options}")
+      == failure(2, "a list of several types needs a --limit (see --help)")
+    expect read_file_bytes("out") is none
+  })
+}
+
+test "tensors of one name each get their own type" with scenarios {
+  with_input(packed([("w", :f32, mask()), ("w", :f32, singles([1.0]))]), () => {
+    expect run_command("in out --to f16,keep --limit overflowed=0").exit_code == 0
+    expect read_file_bytes("out") == packed([("w", :f32, mask()), ("w", :f16, [0, 0x3c])])
+  })
+}
