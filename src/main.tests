@@ -548,3 +548,115 @@ test "tensors of one name each get their own type" with scenarios {
     expect read_file_bytes("out") == packed([("w", :f32, mask()), ("w", :f16, [0, 0x3c])])
   })
 }
+
+fn any_list() -> List<Text> {
+  var words: List<Text> = ["f16", "bf16", "f32", "keep"]
+  List.filled_by(1 + Sim.below(3), _ => words.remove(Sim.below(words.size)))
+}
+
+test "limits give what naming the model's types would" (types: List<Precision>) with scenarios {
+  limits = List.filled_by(1 + Sim.below(3), _ => model.any_limit())
+  (first_list, other_list) = (any_list(), any_list())
+  var tensors = List<Tensor>(), data = List<u8>(), named = "--to keep", lines = "", fits = true
+  for i, from in types.first_items(4) {
+    elements = List.filled_by(Sim.below(5), _ => model.any_element(from))
+    tensors.push(vector("t{i}", from, data.size, elements.size))
+    data.extend(model.data_of(from, elements))
+
+    list = if i == 0 { first_list[..] } else { other_list[..] }
+    for k, word in list {
+      to = Precision.from_name(word) else from
+      passed = limits.filter(limit => limit.is_passed(from, to, elements))
+      for limit in passed { lines.add("t{i}: {to.name} is over {limit.typed()}\n") }
+      if passed.is_empty() or k == list.size - 1 {
+        named.add(" --set t{i}={to.name}")
+        fits = fits and passed.is_empty()
+        break
+      }
+    }
+  }
+
+  input = file_of(tensors, data)
+  with_input(input, () => {
+    table = run_command("in named {named}").stdout
+    expected = read_file_bytes("named") else panic("it was saved")
+    options = limits.map(limit => "--limit {limit.typed()}").join(" ")
+    rule = if tensors.is_empty() { "" } else { "--set t0={first_list.join(",")}" }
+    result = run_command("in out --to {other_list.join(",")} {options} {rule}".trim())
+    if fits {
+      sizes = "size: {input.size} bytes before, {expected.size} after\n"
+      expect result == CommandResult { stdout: table + lines + sizes }
+      expect read_file_bytes("out") == expected
+    } else {
+      expect result == nothing_saved(table + lines) and read_file_bytes("out") is none
+    }
+  })
+}
+
+// Returns what each run printed as an error or else saved, in the order of the file operation
+// before which its input changed.
+fn outcomes_of_change(options: Str, input: [u8], change: fn()) -> List<List<u8>> {
+  var outcomes = List<List<u8>>()
+  for operation in 1..100 {
+    write_file("in", input)
+    write_file("out", "earlier")
+    (result, changed) = sim.pause_at_file_operation(
+      operation,
+      1m,
+      () => run_command("in out {options}"),
+      _ => {
+        scenarios.wait(1s)
+        change()
+      },
+    )
+
+    if changed is none { break }
+    output = read_file_bytes("out") else panic("the output exists")
+    expect (output == "earlier".bytes) == (result.exit_code != 0)
+    outcomes.push(
+      if result.exit_code == 0 { output } else { "exit {result.exit_code}".into_bytes() }
+    )
+  }
+
+  outcomes.dedup()
+  outcomes
+}
+
+test "a change is reported, whether or not anything fitted" with scenarios {
+  (small, large) = (packed([("w", :f32, singles([1.0]))]), packed([("w", :f32, singles([1e9]))]))
+  (options, saved) = ("--to f16 --limit overflowed=0", packed([("w", :f16, [0, 0x3c])]))
+  keeps_time = each(false, true)
+  with_input([], () => {
+    expect outcomes_of_change(options, small, () => change_input(:rewritten, large, keeps_time))
+      == ["exit 4".bytes, "exit 2".bytes, saved]
+    expect outcomes_of_change(options, large, () => change_input(:rewritten, small, keeps_time))
+      == [saved, "exit 2".bytes, "exit 4".bytes]
+  })
+}
+
+// The new contents have either a larger error, or the same one beside a smaller magnitude.
+test "a change that moves no time can't put a saved tensor over a limit" with scenarios {
+  input = packed([("w", :f32, singles([2049.0, 8192.0]))])
+  changed = packed([("w", :f32, singles(each([4098.0, 8192.0], [2049.0, 1.0])))])
+  with_input([], () => {
+    outcomes = outcomes_of_change("--to f16 --limit error=0.02%", input, () => {
+      scenarios.main_host().edit_disk(disk => { disk.files["in"] = changed })
+    })
+
+    saved = packed([("w", :f16, model.data_of(:f16, [0x6800, 0x7000]))])
+    expect outcomes == ["exit 4".bytes, "exit 2".bytes, saved]
+  })
+}
+
+test "a kill, a power cut or a failing disk leaves no half copy after a trial" with scenarios {
+  with_input(sample(), () => {
+    write_file("out", "earlier")
+    check_all_or_nothing("in out --to f16,bf16 --limit overflowed=0")
+  })
+}
+
+test "a run that saves nothing doesn't disturb another with the same output" with scenarios {
+  with_input(sample(), () => {
+    check_concurrent("in out --to f16 --limit overflowed=0", "in out --to bf16")
+  })
+}

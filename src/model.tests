@@ -118,3 +118,44 @@ pub fn varied_elements(precision: Precision) -> List<Int> {
     layout.sign + layout.infinity + 1,
   ]
 }
+
+// The amount is a whole percentage, a count, or for an error, the exponent of a power of two.
+pub data Limit { what: Text, amount: Int, is_percentage: Bool }
+
+pub fn any_limit() -> Limit {
+  what = sim.one_of(["rounded", "overflowed", "subnormal", "flushed", "error"])
+  is_percentage = Sim.below(2) == 0
+  amount = if is_percentage {
+    sim.one_of([0, 1, 25, 50, 100])
+  } else if what == "error" {
+    Sim.below(60) - 30
+  } else {
+    Sim.below(3)
+  }
+
+  Limit { what, amount, is_percentage }
+}
+
+pub fn Limit.typed(self) -> Text {
+  if @is_percentage { return "{@what}={@amount}%" }
+  if @what == "error" { "error={F64(1.0).ldexp(@amount)}" } else { "{@what}={@amount}" }
+}
+
+pub fn Limit.is_passed(self, from: Precision, to: Precision, elements: [Int]) -> Bool {
+  (_, tally) = converted(from, to, elements)
+  if @what == "error" {
+    error = F64(tally.largest_error)
+    if tally.overflowed > 0 { return true }
+    if not @is_percentage { return error > F64(1.0).ldexp(@amount) }
+    return 100.0 * error > F64(@amount) * largest_magnitude(from, elements)
+  }
+
+  count = match @what {
+    "rounded" => tally.rounded
+    "overflowed" => tally.overflowed
+    "subnormal" => tally.subnormal
+    else => tally.flushed
+  }
+
+  if @is_percentage { 100 * count > @amount * elements.size } else { count > @amount }
+}
