@@ -1,5 +1,5 @@
 #!/usr/bin/env python3
-"""Checks that the built program, $PROGRAM, needs little memory for a large, damaged file."""
+"""Checks that the built program, $PROGRAM, needs little memory for a large file, even a damaged one."""
 import os
 import struct
 import subprocess
@@ -18,15 +18,19 @@ def run_with_a_bit_flipped(bit, weights):
     with open("in", "wb") as file:
         file.write(damaged + struct.pack("<4f", *weights))
         file.truncate(FILE_SIZE)
+    return run(f"bit {bit} of the header, before {weights},", "--to", "f16")
+
+
+def run(case, *options):
     process = subprocess.Popen(
-        [os.environ["PROGRAM"], "in", "/dev/null", "--to", "f16"],
+        [os.environ["PROGRAM"], "in", "/dev/null", *options],
         stdout=subprocess.DEVNULL,
         stderr=subprocess.DEVNULL,
     )
     _, status, usage = os.wait4(process.pid, 0)
     os.remove("in")
     peak = usage.ru_maxrss * (1 if os.uname().sysname == "Darwin" else 1024)
-    assert peak < MAX_MEMORY, f"bit {bit} of the header, before {weights}, took {peak >> 20} MiB"
+    assert peak < MAX_MEMORY, f"{case} took {peak >> 20} MiB"
     return os.waitstatus_to_exitcode(status)
 
 
@@ -41,5 +45,15 @@ def test_no_damaged_bit_takes_much_memory():
             assert run_with_a_bit_flipped(bit, weights) in (0, 1), (bit, weights)
 
 
+def test_trying_a_type_takes_little_memory():
+    size = 2 * MAX_MEMORY
+    entry = struct.pack("<Q1sBQQQQ", 1, b"w", 1, 1, size // 4, 0, size)
+    with open("in", "wb") as file:
+        file.write(HEADER[:16] + entry)
+        file.truncate(len(HEADER) + size)
+    assert run("a trial", "--to", "f16,keep", "--limit", "error=1%") == 0
+
+
+test_trying_a_type_takes_little_memory()
 test_no_damaged_bit_takes_much_memory()
 test_a_damaged_size_of_the_entries_is_refused()

@@ -87,6 +87,19 @@ def test_a_refusal_leaves_no_file_behind():
     assert sorted(os.listdir()) == names
 
 
+def test_nothing_is_saved_whatever_becomes_of_the_report():
+    write("in", header(F32, 1) + struct.pack("<f", 1e9))
+    names = sorted(os.listdir())
+    reader, closed_pipe = os.pipe()
+    os.close(reader)
+    for stdout in [subprocess.DEVNULL, closed_pipe]:
+        command = [os.environ["PROGRAM"], "in", "new", "--to", "f16", "--limit", "overflowed=0"]
+        done = subprocess.run(command, stdout=stdout, stderr=subprocess.PIPE, text=True)
+        assert done.returncode == 4 and "nothing was saved" in done.stderr, done
+        assert "copy was saved" not in done.stderr and sorted(os.listdir()) == names
+    os.close(closed_pipe)
+
+
 def test_a_pipe_is_refused():
     write("in", header(F32, 1) + bytes(4))
     os.mkfifo("pipe")
@@ -106,14 +119,15 @@ def test_each_kind_of_path_that_is_no_file_is_named():
     assert os.listdir("folder") == [] and not os.path.exists("new")
 
 
-def interrupt_a_long_run(number):
+def interrupt_a_long_run(number, *options):
     """Sends a signal to a run that has begun its copy, and returns the files that it left."""
     count = 1 << 32
     write("long", header(F32, count))
     os.truncate("long", len(header(F32, count)) + 4 * count)
     names = set(os.listdir())
     process = subprocess.Popen(
-        [os.environ["PROGRAM"], "long", "new", "--to", "f16"], preexec_fn=stop_ignoring_signals
+        [os.environ["PROGRAM"], "long", "new", "--to", "f16", *options],
+        preexec_fn=stop_ignoring_signals,
     )
     while set(os.listdir()) == names and process.poll() is None:
         time.sleep(0.01)
@@ -134,6 +148,7 @@ def stop_ignoring_signals():
 def test_a_signal_leaves_no_file_behind():
     for number in [signal.SIGINT, signal.SIGTERM, signal.SIGHUP]:
         assert interrupt_a_long_run(number) == set(), number
+        assert interrupt_a_long_run(number, "--limit", "error=1%") == set(), number
 
 
 def test_the_next_run_removes_what_a_kill_left():
@@ -152,6 +167,12 @@ def test_a_large_tensor(count):
         file.seek(2 * (count - 1), os.SEEK_CUR)
         file.write(struct.pack("<H", 0x7F00))
     assert convert("large", "/dev/null", "f16") == [count, count - 1, 0, 1, 0, 0, math.inf]
+    limits = ["--limit", "error=100%", "--limit", "overflowed=1"]
+    size = os.path.getsize("large")
+    assert run("large", "/dev/null", "--to", "f16,f32", *limits).stdout.splitlines()[3:] == [
+        "w: f16 is over error=100%",
+        f"size: {size} bytes before, {size + 2 * count} after",
+    ]
     os.remove("large")
 
 
@@ -160,6 +181,7 @@ test_every_16_bit_value_survives_a_round_trip()
 test_a_link_to_the_original_is_not_overwritten()
 test_a_refusal_leaves_no_file_behind()
 test_each_kind_of_path_that_is_no_file_is_named()
+test_nothing_is_saved_whatever_becomes_of_the_report()
 test_a_pipe_is_refused()
 test_a_signal_leaves_no_file_behind()
 test_the_next_run_removes_what_a_kill_left()
