@@ -8,10 +8,13 @@ const share_places = 6
 const whole = 100_000_000
 const max_count_digits = 18
 
+pub type Count = Int where it >= 0
+pub type Distance = F32 where 0.0 <= it < F32.infinity()
+
 pub type Bound =
-  | count(Category, Int)
+  | count(Category, Count)
   | share_of_elements(Category, Share)
-  | error(F32)
+  | error(Distance)
   | share_of_magnitude(Share)
 
 // `WHAT=AMOUNT`
@@ -52,9 +55,9 @@ fn read_share(number: Str) -> Share? {
 }
 
 // `to_f32` checks the exponent, and refuses a number that's too large.
-fn read_error(number: Str) -> F32? {
+fn read_error(number: Str) -> Distance? {
   if not is_decimal(number.lower_ascii().cut('e').0) { return none }
-  number.to_f32()
+  Distance.of(try number.to_f32())
 }
 
 // Whether it's digits, or digits on both sides of a point.
@@ -73,6 +76,21 @@ pub fn needs_magnitude(limits: [Limit]) -> Bool {
 
 // `magnitude` is the largest finite one among the tensor's original elements.
 pub fn Limit.is_exceeded_by(self, tally: Tally, magnitude: F32) -> Bool {
+  // An overflow is over every error limit.
+  claim if @bound is :error(_) | :share_of_magnitude(_) {
+    if tally.largest_error == F32.infinity() and magnitude.is_finite() { result }
+  }
+
+  // A limit of 0 lets nothing through, however long the tensor is.
+  claim if @bound is :count(category, 0) | :share_of_elements(category, 0) {
+    result == (tally.count(category) > 0)
+  }
+
+  // A tensor that came through exactly is over no limit.
+  claim if tally.exact == tally.total() and tally.largest_error == 0.0 and magnitude >= 0.0 {
+    not result or @bound is :count(:exact, _) | :share_of_elements(:exact, _)
+  }
+
   match @bound {
     :count(category, most) => tally.count(category) > most
     :share_of_elements(category, share) =>
