@@ -3,12 +3,15 @@ import file_details
 import io
 import ./choice { Candidates }
 import ./elements
-import ./faithful { data_of, end_of, is_checkpoint, is_copied, is_faithful, is_packed, is_row_true }
+import ./faithful {
+  are_trials, data_of, end_of, has_its_magnitude, is_checkpoint, is_copied, is_faithful, is_packed,
+  is_row_true, is_search, is_trial, is_tried, is_within,
+}
 import ./format { entries_bytes, entry_bytes, header_bytes }
 import ./header { Header, Tensor }
 import ./layout { Damage, prefix_size }
 import ./limit { Limit, needs_magnitude }
-import ./magnitude { largest_in_run }
+import ./magnitude { is_largest, largest_in_run, largest_of_both }
 import ./paired { convert_run, max_count }
 import ./precision { Precision }
 import ./report { Report, Row }
@@ -39,6 +42,18 @@ pub fn convert(
       and write_copy never failed
       and last write_copy returned report
       and identical(report, result)
+  }
+
+  // No copy is saved with a tensor that's over a limit.
+  claim if succeeds {
+    result.copy_size is not none and every row in result.rows { is_within(row, limits) }
+  }
+
+  claim if fails NothingFits(unsaved) {
+    io.save_with never returned _
+      and unsaved.report.copy_size is none
+      and last write_copy returned report
+      and identical(report, unsaved.report)
   }
 
   // The library refuses these too, but only says that they're invalid.
@@ -80,13 +95,27 @@ fn write_copy(
 ) -> Report {
   proved require written.bytes.is_empty()
   claim never uses files except [files.read, add]
+
+  // There's a copy exactly if no row is over a limit, even if the input changes.
+  claim if succeeds {
+    (result.copy_size is not none) == every row in result.rows { is_within(row, limits) }
+  }
+
+  claim if succeeds { written.bytes.size == (result.copy_size else 0) }
   claim every contents: List<u8> {
-    if succeeds and result.copy_size is not none and io.holds(file.name, contents) {
-      any originals: List<Tensor> {
-        any copies: List<Tensor> {
+    if succeeds and io.holds(file.name, contents) {
+      result.input_size == contents.size and any originals: List<Tensor> {
+        (result.copy_size is none or any copies: List<Tensor> {
           is_faithful(contents, originals, written.bytes, copies, result.rows)
-            and every i in 0..result.rows.size { choose(originals[i]).has(result.rows[i].to) }
-        }
+        })
+          and result.rows.size == originals.size
+          and if limits.is_empty() {
+            every i in 0..originals.size { result.rows[i].to == choose(originals[i])[0] }
+          } else {
+            is_tried(contents, originals, result, limits) and every i in 0..originals.size {
+              is_search(result.trials[i], choose(originals[i]), limits)
+            }
+          }
       }
     }
   }
@@ -118,7 +147,26 @@ fn write_copy(
   // over a limit after its trial.
   targets = planned.map(row => row.to)
   rows = write_tensors(file, original, data_start, targets, limits, edit written, add)
+  prove every contents: List<u8> {
+    every i in 0..rows.size {
+      if is_read(file, contents, original, data_start) { rows[i] == planned[i] }
+    }
+  } by {
+    tensor = original.tensors[i]
+    faithful.trials_agree(
+      rows[i],
+      planned[i],
+      tensor,
+      data_of(contents, data_start, tensor),
+      limits,
+    )
+  }
+
   if rows != planned { fail file.error(:changed) }
+  prove every i in 0..rows.size { is_within(rows[i], limits) } by {
+    faithful.equal_row_is_within(planned[i], rows[i], limits)
+  }
+
   Report { rows, trials, input_size, copy_size: written.size }
 }
 
@@ -130,8 +178,37 @@ fn try_tensors(
   choose: fn(Tensor) -> Candidates,
   limits: [Limit],
 ) -> List<List<Row>> {
+  claim never uses files except [files.read]
+  claim if succeeds {
+    result.size == original.tensors.size
+      and every i in 0..result.size { is_search(result[i], choose(original.tensors[i]), limits) }
+  }
+
+  claim every contents: List<u8> {
+    if is_read(file, contents, original, data_start) {
+      if succeeds {
+        every i, tensor in original.tensors {
+          are_trials(result[i], tensor, data_of(contents, data_start, tensor), limits)
+        }
+      } else {
+        has_a_read_failed() or Written.write failed _
+      }
+    }
+  }
+
   var trials = List<List<Row>>(), buffers = Buffers {}
-  for tensor in original.tensors {
+  for i, tensor in original.tensors {
+    invariant trials.size == i
+    invariant every k in 0..i { is_search(trials[k], choose(original.tensors[k]), limits) }
+    invariant every contents: List<u8> {
+      if is_read(file, contents, original, data_start) {
+        every k in 0..i {
+          data = data_of(contents, data_start, original.tensors[k])
+          are_trials(trials[k], original.tensors[k], data, limits)
+        }
+      }
+    }
+
     trials.push(try_types(file, data_start, tensor, choose(tensor), limits, edit buffers))
   }
 
@@ -147,8 +224,28 @@ fn try_types(
   limits: [Limit],
   edit buffers: Buffers,
 ) -> List<Row> {
+  claim never uses files except [files.read]
+  claim if succeeds { is_search(result, types, limits) }
+  claim every contents: List<u8> {
+    if has_tensor(file, contents, data_start, tensor) {
+      if succeeds {
+        are_trials(result, tensor, data_of(contents, data_start, tensor), limits)
+      } else {
+        has_a_read_failed() or Written.write failed _
+      }
+    }
+  }
+
   var tried = List<Row>()
   for i, to in types {
+    invariant tried.size == i
+    invariant every k in 0..i { tried[k].to == types[k] and not is_within(tried[k], limits) }
+    invariant every contents: List<u8> {
+      if has_tensor(file, contents, data_start, tensor) {
+        are_trials(tried, tensor, data_of(contents, data_start, tensor), limits)
+      }
+    }
+
     tried.push(try_type(file, data_start, tensor, to, limits, edit buffers))
     if tried[i].meets(limits) { break }
   }
@@ -165,6 +262,18 @@ fn try_type(
   limits: [Limit],
   edit buffers: Buffers,
 ) -> Row {
+  claim never uses files except [files.read]
+  claim if succeeds { result.to == to }
+  claim every contents: List<u8> {
+    if has_tensor(file, contents, data_start, tensor) {
+      if succeeds {
+        is_trial(result, tensor, data_of(contents, data_start, tensor), limits)
+      } else {
+        has_a_read_failed() or Written.write failed _
+      }
+    }
+  }
+
   // Keeping a type costs nothing, whatever the data is.
   if to == tensor.precision {
     tally = Tally { exact: Int(tensor.element_count()) }
@@ -202,6 +311,14 @@ fn write_tensors(
   }
 
   claim every contents: List<u8> {
+    if succeeds and is_read(file, contents, original, data_start) {
+      every i, tensor in original.tensors {
+        is_trial(result[i], tensor, data_of(contents, data_start, tensor), limits)
+      }
+    }
+  }
+
+  claim every contents: List<u8> {
     if is_read(file, contents, original, data_start) {
       succeeds or has_a_read_failed() or Written.write failed _
     }
@@ -226,6 +343,7 @@ fn write_tensors(
           input = data_of(contents, data_start, original.tensors[k])
           output = data_of(written.bytes, copy_start, copies[k])
           is_row_true(rows[k], original.tensors[k], input, copies[k], output)
+            and is_trial(rows[k], original.tensors[k], input, limits)
         }
       }
     }
@@ -264,6 +382,11 @@ spec fn is_read(file: io.File, contents: [u8], original: Header, data_start: Int
   io.holds(file.name, contents)
     and is_checkpoint(contents, original.tensors)
     and data_start == header_bytes(original.tensors).size
+}
+
+// Whether the file has these contents, which have all of this tensor's data.
+spec fn has_tensor(file: io.File, contents: [u8], data_start: Int, tensor: Tensor) -> Bool {
+  io.holds(file.name, contents) and data_start + tensor.offset + tensor.byte_length <= contents.size
 }
 
 spec fn has_a_read_failed() -> Bool {
@@ -440,8 +563,13 @@ fn write_tensor(
   }
 
   claim every contents: List<u8> {
-    if io.holds(file.name, contents)
-        and data_start + tensor.offset + tensor.byte_length <= contents.size {
+    if succeeds and io.holds(file.name, contents) {
+      is_trial(result, tensor, data_of(contents, data_start, tensor), limits)
+    }
+  }
+
+  claim every contents: List<u8> {
+    if has_tensor(file, contents, data_start, tensor) {
       succeeds or has_a_read_failed() or Written.write failed _
     }
   }
@@ -463,6 +591,13 @@ fn write_tensor(
           data_of(contents, data_start, tensor),
           first,
         )
+      }
+    }
+
+    invariant if from == to or not needs_magnitude(limits) { magnitude == 0.0 }
+    invariant every contents: List<u8> {
+      if io.holds(file.name, contents) and from != to and needs_magnitude(limits) {
+        is_largest(magnitude, from, data_of(contents, data_start, tensor), first)
       }
     }
 
@@ -503,7 +638,19 @@ fn write_tensor(
 
       tally = tally.plus(cost)
       if needs_magnitude(limits) {
-        magnitude = max(magnitude, largest_in_run(from, count, input))
+        largest = largest_in_run(from, count, input)
+        prove every contents: List<u8> {
+          if io.holds(file.name, contents) {
+            data = data_of(contents, data_start, tensor)
+            is_largest(max(magnitude, largest), from, data, first + count)
+          }
+        } by {
+          data = data_of(contents, data_start, tensor)
+          elements.slice_is_a_run(from, data, first, count, input)
+          largest_of_both(from, data, first, count, input, magnitude, largest)
+        }
+
+        magnitude = max(magnitude, largest)
       }
     }
 

@@ -62,6 +62,20 @@ pub spec fn is_cost(tally: Tally, from: Precision, to: Precision, input: [u8], c
     and tally.largest_error >= 0.0
 }
 
+pub proof fn costs_agree(
+  a: Tally,
+  b: Tally,
+  from: Precision,
+  to: Precision,
+  input: [u8],
+  count: Int,
+) {
+  require is_cost(a, from, to, input, count), is_cost(b, from, to, input, count)
+  claim a == b
+
+  prove Category.all.all(category => a.count(category) == b.count(category))
+}
+
 pub proof fn load_is_little_endian(precision: Precision, data: [u8], index: Size) {
   require (index + 1) * precision.width <= data.size
   claim precision.load(data, index) == element(precision, data, index)

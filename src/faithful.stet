@@ -2,8 +2,10 @@
 import ./elements { is_converted, is_cost }
 import ./format { header_bytes }
 import ./header { Tensor, is_sound, product }
+import ./limit { Limit }
+import ./magnitude { is_largest }
 import ./precision { Precision }
-import ./report { Row }
+import ./report { Report, Row }
 import ./tally { Tally }
 
 // Whether a file begins with a header that lists these tensors, and that meets the rules.
@@ -92,5 +94,82 @@ pub spec fn is_copied(
       and tally.largest_error == 0.0
   } else {
     is_converted(output, from, to, input, count) and is_cost(tally, from, to, input, count)
+  }
+}
+
+// Whether the row is what the tensor would cost in the type that it shows.
+pub spec fn is_trial(row: Row, original: Tensor, input: [u8], limits: [Limit]) -> Bool {
+  opaque
+
+  count = Int(original.element_count())
+  row.name == original.name
+    and row.from == original.precision
+    and row.tally.total() == count
+    and has_its_magnitude(row, input, count, limits)
+    and if row.from == row.to {
+      row.tally.exact == count and row.tally.largest_error == 0.0
+    } else {
+      is_cost(row.tally, row.from, row.to, input, count)
+    }
+}
+
+pub spec fn has_its_magnitude(row: Row, input: [u8], count: Int, limits: [Limit]) -> Bool {
+  if row.from != row.to and any limit in limits { limit.bound is :share_of_magnitude(_) } {
+    is_largest(row.magnitude, row.from, input, count)
+  } else {
+    row.magnitude == 0.0
+  }
+}
+
+pub spec fn is_within(row: Row, limits: [Limit]) -> Bool {
+  every limit in limits { not limit.is_exceeded_by(row.tally, row.magnitude) }
+}
+
+// Whether the types were tried in order, until one was within the limits or there were no more.
+pub spec fn is_search(tried: [Row], types: [Precision], limits: [Limit]) -> Bool {
+  0 < tried.size <= types.size
+    and (every k in 0..tried.size { tried[k].to == types[k] })
+    and (every k in 0..tried.size - 1 { not is_within(tried[k], limits) })
+    and (tried.size == types.size or is_within(tried[tried.size - 1], limits))
+}
+
+pub spec fn are_trials(tried: [Row], original: Tensor, input: [u8], limits: [Limit]) -> Bool {
+  every row in tried { is_trial(row, original, input, limits) }
+}
+
+// Whether `input` is a checkpoint with these tensors, each of which has true trials, the last of
+// which is its row.
+pub spec fn is_tried(input: [u8], originals: [Tensor], report: Report, limits: [Limit]) -> Bool {
+  is_checkpoint(input, originals)
+    and report.trials.size == originals.size
+    and report.rows.size == originals.size
+    and every i, tried in report.trials {
+      data = data_of(input, header_bytes(originals).size, originals[i])
+      are_trials(tried, originals[i], data, limits) and tried.last() == report.rows[i]
+    }
+}
+
+// So a tensor that hasn't changed costs in the copy what it did in its trial.
+pub proof fn trials_agree(a: Row, b: Row, original: Tensor, input: [u8], limits: [Limit]) {
+  require is_trial(a, original, input, limits), is_trial(b, original, input, limits), a.to == b.to
+  claim a == b
+
+  if a.from != a.to {
+    count = Int(original.element_count())
+    elements.costs_agree(a.tally, b.tally, a.from, a.to, input, count)
+    if any limit in limits { limit.bound is :share_of_magnitude(_) } {
+      magnitude.largest_is_unique(a.magnitude, b.magnitude, a.from, input, count)
+    }
+  }
+}
+
+// Equal floats needn't be identical, since there are two zeros.
+pub proof fn equal_row_is_within(a: Row, b: Row, limits: [Limit]) {
+  require a == b, is_within(a, limits)
+  claim is_within(b, limits)
+
+  prove every limit in limits { not limit.is_exceeded_by(b.tally, b.magnitude) } by {
+    prove identical(a.magnitude, b.magnitude) or (a.magnitude == 0.0 and b.magnitude == 0.0)
+    cases identical(a.magnitude, b.magnitude)
   }
 }
