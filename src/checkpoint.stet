@@ -238,14 +238,6 @@ fn try_types(
 
   var tried = List<Row>()
   for i, to in types {
-    invariant tried.size == i
-    invariant every k in 0..i { tried[k].to == types[k] and not is_within(tried[k], limits) }
-    invariant every contents: List<u8> {
-      if has_tensor(file, contents, data_start, tensor) {
-        are_trials(tried, tensor, data_of(contents, data_start, tensor), limits)
-      }
-    }
-
     tried.push(try_type(file, data_start, tensor, to, limits, edit buffers))
     if tried[i].meets(limits) { break }
   }

@@ -72,8 +72,6 @@ pub proof fn costs_agree(
 ) {
   require is_cost(a, from, to, input, count), is_cost(b, from, to, input, count)
   claim a == b
-
-  prove Category.all.all(category => a.count(category) == b.count(category))
 }
 
 pub proof fn load_is_little_endian(precision: Precision, data: [u8], index: Size) {

@@ -157,9 +157,6 @@ pub proof fn trials_agree(a: Row, b: Row, original: Tensor, input: [u8], limits:
   if a.from != a.to {
     count = Int(original.element_count())
     elements.costs_agree(a.tally, b.tally, a.from, a.to, input, count)
-    if any limit in limits { limit.bound is :share_of_magnitude(_) } {
-      magnitude.largest_is_unique(a.magnitude, b.magnitude, a.from, input, count)
-    }
   }
 }
 

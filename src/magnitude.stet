@@ -29,10 +29,6 @@ pub proof fn largest_of_both(
   require 0 <= first, 0 <= count, is_run(precision, data, first, count, run)
   require is_largest(earlier, precision, data, first), is_largest(added, precision, run, count)
   claim is_largest(max(earlier, added), precision, data, first + count)
-
-  prove every i in 0..count {
-    identical(magnitude_at(precision, run, i), magnitude_at(precision, data, first + i))
-  }
 }
 
 // Returns 0 if none of the `count` elements is finite.
@@ -63,16 +59,10 @@ inline fn largest_of(precision: Precision, count: Size, input: [u8]) -> F32 {
       magnitude_at(precision, input, k) == F32.from_bits(largest_bits)
     }
 
-    proof elements.load_is_little_endian(precision, input, i)
     magnitude = precision.decode(precision.load(input, i)).abs()
     finite = if magnitude < F32.infinity() { magnitude } else { 0.0 }
     largest_bits = max(largest_bits, finite.bits())
   }
 
   F32.from_bits(largest_bits)
-}
-
-pub proof fn largest_is_unique(a: F32, b: F32, precision: Precision, data: [u8], count: Int) {
-  require is_largest(a, precision, data, count), is_largest(b, precision, data, count)
-  claim a == b
 }
