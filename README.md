@@ -13,13 +13,37 @@ That prints:
     head.scale     f32   f16         1      0        0           1          0        0        Infinity
     total          -     -           9      4        2           1          1        1        Infinity
 
-`--set PATTERN=TYPE` chooses a type by name. A pattern has to match the whole name, where `*` is any text, `?` is one character and a backslash makes the next character literal. The first `--set` that matches wins. Other tensors get the `--to` type, or keep their own if there's none.
+`--set PATTERN=TYPE` chooses a type by name. A pattern has to match the whole name, where `*` is any text, `?` is one character and a backslash makes the next character literal. The first `--set` that matches wins. Other tensors get the `--to` type, or keep their own if there's none. The type `keep` is the tensor's own, copied bit for bit.
 
     tmp/tensorconv tmp/model.ckpt tmp/small.ckpt --to f16 --set '*.norm=f32' --set 'head.*=bf16'
 
-For the report alone, write to `/dev/null`. The exit code is 0 if the copy was saved, whatever it cost, 1 if the checkpoint was refused, 2 for a wrong command line or a file that can't be read or written, and 3 if the copy was saved but the report couldn't be printed.
+For the report alone, write to `/dev/null`. The exit code is 0 if the copy was saved, 1 if the checkpoint was refused, 2 for a wrong command line or a file that can't be read or written, 3 if the copy was saved but the report couldn't be printed, and 4 if nothing was saved because of a limit.
 
 The data is streamed, so a large tensor takes no more memory than a small one. On one core, 4 GiB of `f32` became `f16` in 2.5 seconds, in a test with the input already cached.
+
+## Limits and fallbacks
+`--limit WHAT=AMOUNT` says what cost you accept, and may be repeated. Every limit applies to each tensor separately, and a cost that equals the amount isn't over it.
+
+| WHAT | AMOUNT | Or a percentage of |
+|-|-|-|
+| `rounded`, `overflowed`, `subnormal` or `flushed` | a count, of up to 18 digits | the tensor's elements |
+| `error` | a largest error, such as `0.001` or `2.5e-8`, which is read as the nearest `f32` | the largest finite magnitude among the tensor's original elements, or 0 if there's none |
+
+A percentage is from 0 to 100, has at most six decimal places, and is compared exactly. An overflow is over every error limit.
+
+With a limit, the type of `--to` or `--set` may be a list of different types. A tensor gets the first one that's over no limit.
+
+    tmp/tensorconv tmp/model.ckpt tmp/small.ckpt --to f16,bf16,keep --limit overflowed=0 --limit flushed=1%
+
+The table shows the types that were chosen. After it come each limit that a tried type was over, and the sizes of the input and the copy:
+
+    layer0.weight: f16 is over flushed=1%
+    head.scale: f16 is over overflowed=0
+    size: 209 bytes before, 191 after
+
+If a tensor is over a limit in every type of its list, nothing is saved, and the exit code is 4 even if the report can't be printed. The report still covers every tensor, shows that one in its last type, and has no sizes.
+
+Trying a type other than its own reads a tensor once more, so a run with limits takes about twice as long if the first type fits.
 
 ## The categories
 | An element is | If |
@@ -52,6 +76,16 @@ For every checkpoint that's converted, however long its tensors are, if the inpu
 - The totals are the sums of the tensors' counts, and the largest of their errors.
 - The fast conversion, in pairs, gives the same bytes, counts and largest error as converting one element at a time.
 
+With limits, if the input doesn't change meanwhile:
+- No tensor in a saved copy is over a limit. That's checked on every run, of the data as it's written too.
+- A tensor's types are tried in order, and it gets the first that's over no limit. The counts, largest error and largest magnitude that decide this are the true ones.
+- Nothing is saved if a tensor is over a limit in every type of its list, and otherwise the limits don't stop the copy. Every tensor has a true row either way.
+- The copy and its rows meet all of the above for the chosen types, as they would with no limits.
+- The two sizes are the input's and the copy's.
+- An infinite error, as from an overflow, is over every error limit. A count's limit of 0 or 0% lets no such element through.
+
+Those proofs take "over a limit" to be what `Limit.is_exceeded_by` says. Apart from the last line, that comparison is only tested.
+
 For every input:
 - It's refused exactly if its header isn't in the format above, a tensor's shape and type disagree with its byte length, a tensor runs past the end of the data, or two tensors share a byte. This supposes that it doesn't change, and that no read or write fails.
 - No bytes can crash the decoding of the header or that check, short of running out of memory.
@@ -62,10 +96,13 @@ The proofs about the copy and about what's refused are of `write_copy`, and src/
 ## What's only tested
 - That subtracting in `f32` gives the exact error. It's tried for every 16-bit element, and for a sample of `f32`s.
 - Which NaN a NaN becomes.
-- Which type the options and patterns choose for a tensor, the report's text, the messages and the exit codes.
+- Reading a limit, and comparing a cost with it, exactly.
+- That the copy and the table are byte for byte those from naming the chosen types.
+- That no saved tensor is over a limit even if the input changes without moving its times.
+- Which list of types the options and patterns choose for a tensor, the report's text, the messages and the exit codes.
 - That converting the data doesn't panic. It does if the copy's data would be over 64 PiB.
 - That a damaged header is refused without loading the weights behind it.
-- That the run fails and saves nothing if the input changes. That's checked on every run, by the file's size and its modification and status change times. A write that moves none of them goes unnoticed, as one through a memory mapping can.
+- That the run fails and saves nothing if the input changes. That's checked on every run, by the file's size and its modification and status change times. A write that moves none of them goes unnoticed, as one through a memory mapping can, unless it changes what a tensor costs after its trial.
 - That a kill, a power cut or a failing disk leaves the earlier output or the whole new one, and that an unfinished copy is removed.
 - That a pipe, a folder or a link to the input is refused as the output.
 
