@@ -15,6 +15,8 @@ None.
 9. No saved copy has a tensor that's over a limit I gave.
 10. A tensor never gets a later type in its list when an earlier one meets the limits.
 11. The copy and the table are exactly what I'd get by naming the chosen types myself, with no limits.
+12. A saved report is the whole report of that run, byte for byte. I never get part of one.
+13. A run that saves no copy leaves an earlier report as it was.
 
 ## Other rules
 - A value that's unchanged but newly subnormal, such as 2^-15 as a half float, counts as subnormal and adds nothing to the largest error. One that was subnormal already counts as exact, rounded or flushed.
@@ -23,6 +25,10 @@ None.
 - The input isn't read again just to be sure that it didn't change. So a write through a memory mapping that moves none of its times can give a copy with some old weights and some new ones, and exit code 0.
 - A new copy gets the usual permissions of a new file, even if its original is private.
 - A report that's redirected to the input or the output isn't refused. With `> OUTPUT` the copy replaces the report, and with `>> INPUT` the report is added to the original. Both exit with 0.
+- A `--report` file that's the input or the output, or a link to either, is refused with exit code 2 before anything is converted. That keeps rules 7 and 8. If that only shows once the copy is saved, as with `out` and `OUT` on a disk that ignores case, the report isn't saved, and the exit code is 3.
+- A `--report` file may be `/dev/null`, even if the output is too, but no other device, and no pipe. If it's a symbolic link, the file that it leads to is replaced.
+- The copy is saved first, then the report, and then the report is printed. A Ctrl-C that comes too late to stop the copy doesn't stop the report from being saved.
+- The copy and the report are two saves. A kill, a second Ctrl-C or a power cut between them leaves the new copy beside the earlier report, as a report that can't be saved does. Two runs that name the same two files at once may leave one's copy beside the other's report.
 - A tensor that keeps its type is copied bit for bit, and counts as all exact. In one that changes type, each NaN becomes that type's standard quiet NaN, and loses its sign and payload.
 - A shape with no dimensions has one element. An empty tensor overlaps nothing, but its offset can't be past the end of the data.
 - The input's tensors may be in any order, unaligned, with gaps between them or bytes after them. The copy's data is in the header's order, with nothing between or after.
@@ -32,7 +38,7 @@ None.
 - The input has to be a regular file, and the output can't be a pipe. If the input changes while it's being read, the run fails and saves nothing. Renaming it or changing its permissions counts too. If it's removed, or another file is renamed over it, the copy is of the file that was opened.
 - Ctrl-C removes the unfinished copy. A kill or a power cut may leave it as a hidden file, which the next run with that output removes.
 - With a limit, the types are tried before the copy is written. If a tensor then costs something other than it did in its trial, the input has changed, whatever its times say. That keeps rule 9.
-- A refused checkpoint (exit code 1), an input that changes and an output that can't be created (both 2) come before "nothing fits" (4), and print no report.
+- A refused checkpoint (exit code 1), an input that changes and an output or a `--report` file that can't be created (all 2) come before "nothing fits" (4), and print no report.
 - An AMOUNT has no sign, and has digits on both sides of any point, so `+1`, `.5` and `5.` are refused. Only an error that isn't a percentage may have an exponent. One that's too small for an `f32` is 0, and `Infinity` is refused.
 - A limit that's given twice gets two lines in the report.
 - A list of several types needs a `--limit` even if it applies to no tensor. `f32,keep` repeats no word, even for an `f32` tensor.
