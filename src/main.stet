@@ -9,9 +9,10 @@ import ./header
 import ./layout
 import ./limit { Limit }
 import ./report
+import ./report_file
 
-// The copy is the only file that's ever written, and it's never the original.
-claim never uses files except [files.read, checkpoint.convert]
+// The copy and the report are the only files that are ever written, and neither is the original.
+claim never uses files except [files.read, checkpoint.convert, report_file.check, report_file.save]
 
 claim before checkpoint.convert(original, target, _, _) {
   io.is_same_file(original, target) returned false
@@ -29,6 +30,8 @@ data Options {
   // the most rounded, overflowed, subnormal or flushed elements, or error, that a tensor may have.
   // AMOUNT is a number or a percentage
   limit: List<Limit>,
+  // also save the report in FILE, which is left as it was unless the copy is saved
+  report: cli.File?,
 }
   where to is not none or not set.is_empty(), "--to or --set is needed",
     not limit.is_empty() or not has_a_list(to, set), "a list of several types needs a --limit"
@@ -42,7 +45,8 @@ Options is cli.Cli {
   output as "OUTPUT",
   to as "--to TYPE",
   set as "--set PATTERN=TYPE",
-  limit as "--limit WHAT=AMOUNT"
+  limit as "--limit WHAT=AMOUNT",
+  report as "--report FILE"
 }
 
 const exit_refused: u8 = 1
@@ -56,10 +60,33 @@ fn complain(exit_code: u8, message: Str) -> u8 {
   io.report(exit_code, "tensorconv: {system.unquoted_line(message)}")
 }
 
+fn complain_of_loss(loss: Str) -> u8 {
+  complain(exit_report_lost, "the copy was saved, but the report {loss}")
+}
+
+// Returns what went wrong, if anything, while working on the report's file.
+fn trouble_with(file: cli.File, work: fn() fails report_file.Clash | io.Error) -> Text? {
+  work() catch e {
+    return match e {
+      report_file.Clash(clash) => "{file.text()}: it would replace {clash.checkpoint}"
+      io.Error(error) => error.unquoted()
+    }
+  }
+
+  none
+}
+
 fn run(options: Options) -> u8 {
   (input, output) = (options.input.path(), options.output.path())
   if io.is_same_file(input, output) {
     return complain(exit_trouble, "the copy would replace the original")
+  }
+
+  if options.report is some(file) {
+    trouble = trouble_with(file, () => report_file.check(file.path(), input, output))
+    if trouble is some(why) {
+      return complain(exit_trouble, "the report can't be saved: {why}")
+    }
   }
 
   choice = Choice { rules: options.set, fallback: options.to }
@@ -72,20 +99,28 @@ fn run(options: Options) -> u8 {
     unsaved.report
   }
 
+  // Saving comes before any printing, which may wait for ever on a reader.
+  (text, is_saved) = (findings.format(options.limit), findings.copy_size is not none)
+  var exit_code: u8 = 0
+  if is_saved and options.report is some(file) {
+    trouble = trouble_with(file, () => report_file.save(file.path(), input, output, text))
+    if trouble is some(why) { exit_code = complain_of_loss("couldn't be saved: {why}") }
+  }
+
   for rule in choice.unused_rules(findings.rows.map(row => row.name)) {
     Log.line("tensorconv: warning: --set {system.unquoted_line(rule.text())} applied to no tensor")
   }
 
-  is_saved = findings.copy_size is not none
-  io.write_stdout(findings.format(options.limit)) catch e {
+  io.write_stdout(text) catch e {
     if is_saved {
-      return complain(exit_report_lost, "the copy was saved, but the report was lost: {e}")
+      loss = if options.report is none { "was lost" } else { "couldn't be printed" }
+      return complain_of_loss("{loss}: {e}")
     }
 
     return complain(exit_nothing_fits, "{nothing_fits}, and the report was lost: {e}")
   }
 
-  if is_saved { 0 } else { complain(exit_nothing_fits, nothing_fits) }
+  if is_saved { exit_code } else { complain(exit_nothing_fits, nothing_fits) }
 }
 
 fn run_or_complain(options: Options) -> u8 {

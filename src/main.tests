@@ -660,3 +660,125 @@ test "a run that saves nothing doesn't disturb another with the same output" wit
     check_concurrent("in out --to f16 --limit overflowed=0", "in out --to bf16")
   })
 }
+
+fn two_tensors() -> List<u8> {
+  w = model.data_of(:f32, [0x3f00_0000, 0x3e4c_4c4c, 0x4000_0000])
+  packed([("w", :f32, w), ("m", :f32, mask())])
+}
+
+// This has hidden files too. The simulated machine comes with a folder named data.
+fn file_names() -> List<Text> { io.list_names(".").filter(name => name != "data") }
+
+test "the report is saved as it's printed" with scenarios {
+  with_input(two_tensors(), () => {
+    stdout = """
+      tensor  from  to    elements  exact  rounded  overflowed  subnormal  flushed  largest error
+      w       f32   bf16         3      2        1           0          0        0  0.00029104948
+      m       f32   bf16         2      1        1           0          0        0        1755648
+      total   -     -            5      3        2           0          0        0        1755648
+
+      """
+    expect run_command("in out --to bf16 --report cost.txt") == CommandResult { stdout }
+    expect scenarios.read_file("cost.txt") == stdout
+    expect run_command("cost.txt /dev/null --to f16")
+      == failure(1, "cost.txt: it isn't a checkpoint, since it doesn't begin with TENSORS1")
+  })
+}
+
+test "an earlier report is replaced, and the lines after the table are saved too" with scenarios {
+  with_input(two_tensors(), () => {
+    stdout = """
+      tensor  from  to    elements  exact  rounded  overflowed  subnormal  flushed   largest error
+      w       f32   f16          3      2        1           0          0        0  0.000046908855
+      m       f32   bf16         2      1        1           0          0        0         1755648
+      total   -     -            5      3        2           0          0        0         1755648
+      m: f16 is over overflowed=0
+      size: 120 bytes before, 110 after
+
+      """
+    write_file("docs/cost.txt", "an earlier report\n".repeat(each(1, 100)))
+    expect run_command("in out --to f16,bf16 --limit overflowed=0 --report docs/cost.txt")
+      == CommandResult { stdout }
+    expect scenarios.read_file("docs/cost.txt") == stdout
+  })
+}
+
+test "the report is saved for an output of /dev/null, and has no warning" with scenarios {
+  with_input(two_tensors(), () => {
+    stdout = """
+      tensor  from  to   elements  exact  rounded  overflowed  subnormal  flushed   largest error
+      w       f32   f16         3      2        1           0          0        0  0.000046908855
+      m       f32   f32         2      2        0           0          0        0               0
+      total   -     -           5      4        1           0          0        0  0.000046908855
+
+      """
+    (rule, stderr) =
+      each(("", ""), (" --set x=f16", "tensorconv: warning: --set x=f16 applied to no tensor\n"))
+    expect run_command("in /dev/null --report cost.txt --set w=f16{rule}")
+      == CommandResult { stdout, stderr }
+    expect scenarios.read_file("cost.txt") == stdout
+  })
+}
+
+test "when nothing fits, the report is printed and not saved" with scenarios {
+  with_input(two_tensors(), () => {
+    write_file("old.txt", "earlier")
+    file = each("cost.txt", "old.txt")
+    expect run_command("in out --to f16 --limit overflowed=0 --report {file}") == nothing_saved("""
+      tensor  from  to   elements  exact  rounded  overflowed  subnormal  flushed   largest error
+      w       f32   f16         3      2        1           0          0        0  0.000046908855
+      m       f32   f16         2      1        0           1          0        0        Infinity
+      total   -     -           5      3        1           1          0        0        Infinity
+      m: f16 is over overflowed=0
+
+      """)
+    expect file_names() == ["in", "old.txt"] and scenarios.read_file("old.txt") == "earlier"
+  })
+}
+
+test "a run that fails leaves the report as it was" with scenarios {
+  with_input(sample(), () => {
+    write_file("damaged", sample()[..40])
+    write_file("old.txt", "earlier")
+    command = "{each("damaged out", "missing out", "in missing/out", "in in")} --to f16"
+    result = run_command("{command} --report {each("cost.txt", "old.txt")}")
+    expect result.exit_code != 0 and result == run_command(command)
+    expect file_names() == ["damaged", "in", "old.txt"]
+    expect scenarios.read_file("old.txt") == "earlier"
+  })
+}
+
+test "a report that can't be saved stops the run, before a refusal or a trial" with scenarios {
+  (input, limit) = each((sample(), ""), (sample(), " --limit overflowed=0"), (List<u8>(), ""))
+  (file, why) = each(
+    ("missing/cost.txt", "no such file or folder"),
+    ("docs", "it's a folder"),
+    ("./in", "it would replace the original"),
+    ("./out", "it would replace the copy"),
+  )
+
+  with_input(input, () => {
+    io.make_folders("docs")
+    expect run_command("in out --to f16 --report {file}{limit}")
+      == failure(2, "the report can't be saved: {file}: {why}")
+    expect file_names() == ["docs", "in"] and read_file_bytes("in") == input
+  })
+}
+
+test "the report may be dropped in /dev/null" with scenarios {
+  with_input(sample(), () => {
+    command = "in {each("out", "/dev/null")} --to f16"
+    expect run_command("{command} --report /dev/null") == run_command(command)
+  })
+}
+
+test "a report that can't be printed is still saved" with scenarios {
+  with_input(sample(), () => {
+    process = start_command("in out --to f16 --report cost.txt")
+    process.close_output()
+    expect process.wait_for_exit(1m) == 3
+    expect process.stderr()
+      .starts_with("tensorconv: the copy was saved, but the report couldn't be printed: ")
+    expect scenarios.read_file("cost.txt") == run_command("in /dev/null --to f16").stdout
+  })
+}

@@ -22,6 +22,16 @@ pub fn check(path: Path, input: Path, output: Path) {
   if io.stat(path) is none and have_one_destination(path, output) { fail Clash.output }
 }
 
+// Replaces the file with the whole report, or else leaves it as it was. Call it once the copy is
+// saved. Ctrl-C doesn't stop it, since that would leave the new copy with the earlier report.
+pub fn save(path: Path, input: Path, output: Path, text: Str) {
+  as_cleanup(() => {
+    // A link may have been made since `check`, or the disk may ignore the case of the copy's name.
+    refuse_checkpoints(path, input, output)
+    io.save(path, text)
+  })
+}
+
 // Fails if a save at `path` would replace a checkpoint that exists. /dev/null is never replaced.
 fn refuse_checkpoints(path: Path, input: Path, output: Path) {
   if io.is_same_file(path, input) { fail Clash.input }

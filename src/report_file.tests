@@ -47,3 +47,19 @@ test "a copy that doesn't exist yet is refused, under any name" {
   names: List<Path> = ["new", "./new", "docs/../new", "link", "chain"]
   expect check(each(names), "in", each(names)) fails Clash.output
 }
+
+test "a path that has come to be a checkpoint since its check isn't saved over" {
+  (checkpoint, clash) = each<(Path, Clash)>(("in", :input), ("out", :output))
+  check("cost", "in", "out")
+  file_details.make_symlink(checkpoint, "cost")
+  expect save("cost", "in", "out", "report") fails Clash(found) and found == clash
+  expect Fs.files == disk_with_files().files
+}
+
+test "a disk that ignores case doesn't lose the copy" {
+  Fs.ignores_case = true
+  check("NEW", "in", "new")
+  io.save("new", "copy")
+  expect save("NEW", "in", "new", "report") fails Clash.output
+  expect io.read_text("new") == "copy"
+}
