@@ -772,13 +772,128 @@ test "the report may be dropped in /dev/null" with scenarios {
   })
 }
 
+const unprinted = "tensorconv: the copy was saved, but the report couldn't be printed: "
+
 test "a report that can't be printed is still saved" with scenarios {
   with_input(sample(), () => {
     process = start_command("in out --to f16 --report cost.txt")
     process.close_output()
     expect process.wait_for_exit(1m) == 3
-    expect process.stderr()
-      .starts_with("tensorconv: the copy was saved, but the report couldn't be printed: ")
+    expect process.stderr().starts_with(unprinted)
     expect scenarios.read_file("cost.txt") == run_command("in /dev/null --to f16").stdout
+  })
+}
+
+const reporting = "in out --to f16 --report cost.txt"
+
+// Says what a file holds, and fails the test if it's neither of the two whole versions.
+fn version_of(path: Str, new: [u8]) -> Text {
+  contents = read_file_bytes(path) else panic("the file exists")
+  if contents == "earlier".bytes { return "earlier" }
+  expect contents == new
+  "new"
+}
+
+// Disturbs a run before each of its file operations in turn. Returns how each ended, and which
+// copy and report it left, sorted and without repeats.
+fn outcomes_of(disturb: fn(scenarios.HostProcess)) -> List<Text> {
+  write_file("in", sample())
+  stdout = run_command("in out --to f16").stdout
+  new_copy = read_file_bytes("out") else panic("it was saved")
+  var outcomes = List<Text>()
+  for operation in 1..200 {
+    write_file("in", sample())
+    for path in ["out", "cost.txt"] { write_file(path, "earlier") }
+    process = start_command(reporting)
+    (exit_code, disturbed) = sim.pause_at_file_operation(
+      operation,
+      1m,
+      () => process.wait_for_exit(2m),
+      _ => disturb(process),
+    )
+    if disturbed is none { break }
+    (out, cost) = (version_of("out", new_copy), version_of("cost.txt", stdout.bytes))
+    _ = outcomes.push_unique("exit {exit_code else panic("it ended")}: {out} copy, {cost} report")
+  }
+
+  outcomes.sorted()
+}
+
+test "Ctrl-C at any moment leaves both new files or neither" with scenarios {
+  with_input([], () => {
+    expect outcomes_of(process => process.signal(:int))
+      == ["exit 130: earlier copy, earlier report", "exit 130: new copy, new report"]
+    expect file_names() == ["cost.txt", "in", "out"]
+  })
+}
+
+test "a kill at any moment leaves no part of a report, and none without its copy" with scenarios {
+  with_input([], () => {
+    expect outcomes_of(process => process.signal(:kill)) == [
+      "exit 137: earlier copy, earlier report",
+      "exit 137: new copy, earlier report",
+      "exit 137: new copy, new report",
+    ]
+  })
+}
+
+test "an input that changes leaves the report as it was" with scenarios {
+  with_input([], () => {
+    outcomes = outcomes_of(_ => {
+      scenarios.wait(1s)
+      change_input(:rewritten, sample(), false)
+    })
+
+    expect outcomes == ["exit 0: new copy, new report", "exit 2: earlier copy, earlier report"]
+  })
+}
+
+// A save fails with its new file in place if the last step, which syncs its folder, fails.
+test "the exit code says which save a failing disk stopped" with scenarios {
+  with_input([], () => {
+    outcomes =
+      outcomes_of(_ => scenarios.main_host().edit_disk(disk => { disk.failing_calls = [0] }))
+    expect outcomes == [
+      "exit 0: new copy, new report",
+      "exit 2: earlier copy, earlier report",
+      "exit 2: new copy, earlier report",
+      "exit 3: new copy, earlier report",
+      "exit 3: new copy, new report",
+    ]
+  })
+}
+
+test "a report that can't be saved is still printed, and each loss is named" with scenarios {
+  with_input(sample(), () => {
+    stdout = run_command("in expected --to f16").stdout
+    write_file("cost.txt", "earlier")
+    scenarios.main_host().edit_disk(disk => { disk.free_bytes = sample().size })
+    unsaved = "tensorconv: the copy was saved, but the report couldn't be saved: cost.txt: the disk is full\n"
+    if each(true, false) {
+      expect run_command(reporting) == CommandResult { exit_code: 3, stdout, stderr: unsaved }
+    } else {
+      process = start_command(reporting)
+      process.close_output()
+      expect process.wait_for_exit(1m) == 3
+      expect process.stderr().starts_with("{unsaved}{unprinted}")
+    }
+
+    expect read_file_bytes("out") == read_file_bytes("expected")
+    expect scenarios.read_file("cost.txt") == "earlier"
+    expect file_names() == ["cost.txt", "expected", "in", "out"]
+  })
+}
+
+test "a power cut never leaves part of a report" with scenarios {
+  with_input(sample(), () => {
+    write_file("cost.txt", "earlier")
+    check_all_or_nothing("in /dev/null --to f16 --report cost.txt")
+  })
+}
+
+test "two runs with one report act as if one ran after the other" with scenarios {
+  with_input(sample(), () => {
+    other = each("--to bf16", "--to f16 --limit overflowed=0")
+    check_concurrent(reporting, "in other {other} --report cost.txt")
   })
 }
