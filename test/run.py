@@ -119,6 +119,59 @@ def test_each_kind_of_path_that_is_no_file_is_named():
     assert os.listdir("folder") == [] and not os.path.exists("new")
 
 
+def test_a_report_never_replaces_a_checkpoint():
+    original = header(F32, 1) + struct.pack("<f", 0.1)
+    write("in", original)
+    os.mkdir("links")
+    os.symlink("../in", "links/soft")
+    os.link("in", "links/hard")
+    os.symlink("../new", "links/dangling")
+    for output, report, replaced in [
+        ("new", "links/soft", "the original"),
+        ("new", "links/hard", "the original"),
+        ("new", os.path.abspath("new"), "the copy"),
+        ("new", "links/dangling", "the copy"),
+        ("links/dangling", "new", "the copy"),
+    ]:
+        done = run("in", output, "--to", "f16", "--report", report, exit_code=2)
+        assert f"{report}: it would replace {replaced}" in done.stderr, done
+    assert read("in") == original and not os.path.exists("new")
+
+
+def test_a_report_that_cannot_be_created_stops_the_run():
+    write("in", header(F32, 1) + bytes(4))
+    os.mkdir("reports")
+    os.mkfifo("reports/pipe")
+    os.symlink("loop", "reports/loop")
+    names = sorted(os.listdir())
+    for report in [
+        "missing/cost", "missing/", "in/cost", "reports", "reports/", "reports/pipe", "reports/loop",
+        "/dev/zero", "/dev/stdout", "x" * 256,
+    ]:
+        done = run("in", "new", "--to", "f16", "--report", report, exit_code=2)
+        assert report in done.stderr and done.stdout == "", done
+    assert sorted(os.listdir()) == names
+
+
+def test_a_report_is_saved_through_a_link():
+    write("in", header(F32, 1) + bytes(4))
+    os.mkdir("published")
+    os.symlink("published/cost", "latest")
+    for to in ["f16", "bf16"]:
+        stdout = run("in", "out", "--to", to, "--report", "latest").stdout
+        assert read("published/cost") == stdout.encode() and os.path.islink("latest")
+
+
+def test_a_long_report_is_saved_before_anyone_reads_it():
+    entries = header(F32, 0)[16:] * 20_000  # Their rows are far more than a pipe holds.
+    write("in", b"TENSORS1" + struct.pack("<Q", len(entries)) + entries)
+    command = [os.environ["PROGRAM"], "in", "out", "--to", "f16", "--report", "long.txt"]
+    with subprocess.Popen(command, stdout=subprocess.PIPE) as process:
+        first = process.stdout.read(1)
+        assert read("long.txt") == first + process.stdout.read()
+    assert process.returncode == 0
+
+
 def interrupt_a_long_run(number, *options):
     """Sends a signal to a run that has begun its copy, and returns the files that it left."""
     count = 1 << 32
@@ -149,6 +202,7 @@ def test_a_signal_leaves_no_file_behind():
     for number in [signal.SIGINT, signal.SIGTERM, signal.SIGHUP]:
         assert interrupt_a_long_run(number) == set(), number
         assert interrupt_a_long_run(number, "--limit", "error=1%") == set(), number
+        assert interrupt_a_long_run(number, "--report", "cost") == set(), number
 
 
 def test_the_next_run_removes_what_a_kill_left():
@@ -183,6 +237,10 @@ test_a_refusal_leaves_no_file_behind()
 test_each_kind_of_path_that_is_no_file_is_named()
 test_nothing_is_saved_whatever_becomes_of_the_report()
 test_a_pipe_is_refused()
+test_a_report_never_replaces_a_checkpoint()
+test_a_report_that_cannot_be_created_stops_the_run()
+test_a_report_is_saved_through_a_link()
+test_a_long_report_is_saved_before_anyone_reads_it()
 test_a_signal_leaves_no_file_behind()
 test_the_next_run_removes_what_a_kill_left()
 test_a_large_tensor(int(os.environ.get("LARGE_COUNT", 100_000_001)))
