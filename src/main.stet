@@ -77,6 +77,37 @@ fn trouble_with(file: cli.File, work: fn() fails report_file.Clash | io.Error) -
 }
 
 fn run(options: Options) -> u8 {
+  // A run that saves no copy leaves an earlier report as it was.
+  claim before report_file.save(_, _, _, _) { checkpoint.convert returned _ }
+
+  // What's saved is the whole report of this run, and is what's printed.
+  claim before report_file.save(path, input, output, text) {
+    options.report is some(file)
+      and path == file.path()
+      and input == options.input.path()
+      and output == options.output.path()
+      and last checkpoint.convert returned findings
+      and text == findings.format(options.limit)
+  }
+
+  claim before io.write_stdout(printed) {
+    last checkpoint.convert returned findings and printed == findings.format(options.limit).bytes
+      or checkpoint.convert failed _
+  }
+
+  // Nothing is converted until the report's file has passed its check.
+  claim before checkpoint.convert(_, _, _, _) {
+    options.report is none or report_file.check returned _
+  }
+
+  // Once the copy is saved, losing one form of the report doesn't stop the other, and isn't hidden.
+  claim after checkpoint.convert(_, _, _, _) returned _ {
+    succeeds
+      and io.write_stdout called
+      and (options.report is none or report_file.save called)
+      and result == if io.write_stdout failed _ or report_file.save failed _ { 3 } else { 0 }
+  }
+
   (input, output) = (options.input.path(), options.output.path())
   if io.is_same_file(input, output) {
     return complain(exit_trouble, "the copy would replace the original")

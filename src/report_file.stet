@@ -12,6 +12,9 @@ type Abandoned {}
 
 // Fails if the report couldn't be saved at `path`. It leaves every file as it was.
 pub fn check(path: Path, input: Path, output: Path) {
+  claim never uses files except [files.read, io.save_with]
+  claim io.save_with never returned _
+
   refuse_checkpoints(path, input, output)
 
   // The library refuses this too, but may only say that it's invalid.
@@ -25,6 +28,13 @@ pub fn check(path: Path, input: Path, output: Path) {
 // Replaces the file with the whole report, or else leaves it as it was. Call it once the copy is
 // saved. Ctrl-C doesn't stop it, since that would leave the new copy with the earlier report.
 pub fn save(path: Path, input: Path, output: Path, text: Str) {
+  claim never uses files except [files.read, io.save]
+  claim if succeeds { io.save returned _ }
+  claim before io.save(target, data, _) { target == path and data == text.bytes }
+
+  // My original is never changed.
+  claim before io.save(target, _, _) { io.is_same_file(target, input) returned false }
+
   as_cleanup(() => {
     // A link may have been made since `check`, or the disk may ignore the case of the copy's name.
     refuse_checkpoints(path, input, output)
