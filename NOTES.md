@@ -27,8 +27,9 @@ None.
 - A report that's redirected to the input or the output isn't refused. With `> OUTPUT` the copy replaces the report, and with `>> INPUT` the report is added to the original. Both exit with 0.
 - A `--report` file that's the input or the output, or a link to either, is refused with exit code 2 before anything is converted. That keeps rules 7 and 8. If that only shows once the copy is saved, as with `out` and `OUT` on a disk that ignores case, the report isn't saved, and the exit code is 3.
 - A `--report` file may be `/dev/null`, even if the output is too, but no other device, and no pipe. If it's a symbolic link, the file that it leads to is replaced.
-- The copy is saved first, then the report, and then the report is printed. A Ctrl-C that comes too late to stop the copy doesn't stop the report from being saved.
+- The copy is saved first, then the report, and then the report is printed. A Ctrl-C that comes too late to stop the copy doesn't stop the report from being saved, if that takes under 5 seconds.
 - The copy and the report are two saves. A kill, a second Ctrl-C or a power cut between them leaves the new copy beside the earlier report, as a report that can't be saved does. Two runs that name the same two files at once may leave one's copy beside the other's report.
+- If the disk fails just as a saved file's folder is synced, the new file is in place, but doesn't count as saved. For the copy, the exit code is 2 and the report's file stays as it was. For the report, it's 3.
 - A tensor that keeps its type is copied bit for bit, and counts as all exact. In one that changes type, each NaN becomes that type's standard quiet NaN, and loses its sign and payload.
 - A shape with no dimensions has one element. An empty tensor overlaps nothing, but its offset can't be past the end of the data.
 - The input's tensors may be in any order, unaligned, with gaps between them or bytes after them. The copy's data is in the header's order, with nothing between or after.

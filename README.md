@@ -17,9 +17,18 @@ That prints:
 
     tmp/tensorconv tmp/model.ckpt tmp/small.ckpt --to f16 --set '*.norm=f32' --set 'head.*=bf16'
 
-For the report alone, write to `/dev/null`. The exit code is 0 if the copy was saved, 1 if the checkpoint was refused, 2 for a wrong command line or a file that can't be read or written, 3 if the copy was saved but the report couldn't be printed, and 4 if nothing was saved because of a limit.
+For the report alone, write to `/dev/null`. The exit code is 0 if the copy was saved, 1 if the checkpoint was refused, 2 for a wrong command line or a file that can't be read or written, 3 if the copy was saved but the report couldn't be printed or couldn't be saved, and 4 if nothing was saved because of a limit.
 
 The data is streamed, so a large tensor takes no more memory than a small one. On one core, 4 GiB of `f32` became `f16` in 2.5 seconds, in a test with the input already cached.
+
+## Saving the report
+`--report FILE` saves the report as well as printing it. FILE gets exactly the bytes that are printed, without warnings or other messages, and replaces any earlier one whole.
+
+    tmp/tensorconv tmp/model.ckpt tmp/small.ckpt --to f16 --report tmp/cost.txt
+
+FILE is saved whenever the copy is, even to `/dev/null`. If no copy is saved, because the checkpoint is refused, nothing fits, the input changes or you press Ctrl-C, FILE stays as it was.
+
+If FILE can't be created, or is the input or the output, the run exits with 2 before it converts anything. If the copy was saved but the report then can't be printed, or can't be saved, the other is still done. A message says which was lost, and the exit code is 3.
 
 ## Limits and fallbacks
 `--limit WHAT=AMOUNT` says what cost you accept, and may be repeated. Every limit applies to each tensor separately, and a cost that equals the amount isn't over it.
@@ -86,10 +95,18 @@ With limits, if the input doesn't change meanwhile:
 
 Those proofs take "over a limit" to be what `Limit.is_exceeded_by` says. Apart from the last line, that comparison is only tested.
 
+With `--report`:
+- The report is only saved once the copy has been, and not until a check has found that FILE isn't the input. Trying FILE beforehand never completes a save.
+- What's saved is the whole text of that run's report, which is also what's printed.
+- Nothing is converted unless FILE has passed that first try.
+- Once the copy is saved, both saving and printing the report are attempted. The exit code is 3 if either fails, and otherwise 0, unless a signal ends the run.
+
+Those proofs end where the text is handed to the library's save. That FILE then has all of it or stays as it was is only tested.
+
 For every input:
 - It's refused exactly if its header isn't in the format above, a tensor's shape and type disagree with its byte length, a tensor runs past the end of the data, or two tensors share a byte. This supposes that it doesn't change, and that no read or write fails.
 - No bytes can crash the decoding of the header or that check, short of running out of memory.
-- Apart from the report and the messages, only the copy is written, and not until a check has found that it isn't the input.
+- Apart from the report, its file and the messages, only the copy is written, and not until a check has found that it isn't the input.
 
 The proofs about the copy and about what's refused are of `write_copy`, and src/faithful.stet has what they say. They end where it hands on the bytes, and where the report's numbers become text. That the bytes then reach the file is only tested. They only see bytes that go through `Written.write`, as all do now. They say nothing about a run that panics, and they assume that the library's claims are true.
 
@@ -105,5 +122,7 @@ The proofs about the copy and about what's refused are of `write_copy`, and src/
 - That the run fails and saves nothing if the input changes. That's checked on every run, by the file's size and its modification and status change times. A write that moves none of them goes unnoticed, as one through a memory mapping can, unless it changes what a tensor costs after its trial.
 - That a kill, a power cut or a failing disk leaves the earlier output or the whole new one, and that an unfinished copy is removed.
 - That a pipe, a folder or a link to the input is refused as the output.
+- That a kill, a power cut or a failing disk leaves the earlier report or the whole new one, and that Ctrl-C leaves both the new copy and the new report, or neither.
+- That a FILE that can't be created, or is the input or the output under any name, is found before anything is converted, and that the report never replaces the copy.
 
 The tests compare whole files with a slow model, and half floats with Python's. Tensors are converted in runs of 65,536 elements, so they try several runs for each pair of types. slow/huge.sh tries a tensor of over 2^32 elements.
