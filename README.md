@@ -93,36 +93,38 @@ With limits, if the input doesn't change meanwhile:
 - The two sizes are the input's and the copy's.
 - An infinite error, as from an overflow, is over every error limit. A count's limit of 0 or 0% lets no such element through.
 
-Those proofs take "over a limit" to be what `Limit.is_exceeded_by` says. Apart from the last line, that comparison is only tested.
+Those proofs rely on the program's own comparison of a cost with a limit. Apart from the last point, it's only tested that the comparison is right.
 
 With `--report`:
-- The report is only saved once the copy has been, and not until a check has found that FILE isn't the input. Trying FILE beforehand never completes a save.
-- What's saved is the whole text of that run's report, which is also what's printed.
-- Nothing is converted unless FILE has passed that first try.
-- Once the copy is saved, both saving and printing the report are attempted. The exit code is 3 if either fails, and otherwise 0, unless a signal ends the run.
+- FILE is only replaced after the copy has been saved, and after a check has found that FILE isn't the input.
+- The text that's saved is the text that's printed, and it's made from this run's results.
+- Nothing is converted until FILE has been checked. That the check catches a bad FILE is only tested.
+- Once the copy is saved, the program tries both to save the report and to print it, unless a signal ends the run. The exit code is 3 if either fails, and otherwise 0.
 
-Those proofs end where the text is handed to the library's save. That FILE then has all of it or stays as it was is only tested.
+It isn't promised that FILE always describes the copy beside it, since they're saved one after the other. A kill, a power cut, a failing disk, or Ctrl-C on a very slow disk can leave the new copy with the earlier report. Two runs that write the same two files at once can leave one's copy with the other's report, and both exit with 0.
 
 For every input:
 - It's refused exactly if its header isn't in the format above, a tensor's shape and type disagree with its byte length, a tensor runs past the end of the data, or two tensors share a byte. This supposes that it doesn't change, and that no read or write fails.
 - No bytes can crash the decoding of the header or that check, short of running out of memory.
 - Apart from the report, its file and the messages, only the copy is written, and not until a check has found that it isn't the input.
 
-The proofs about the copy and about what's refused are of `write_copy`, and src/faithful.stet has what they say. They end where it hands on the bytes, and where the report's numbers become text. That the bytes then reach the file is only tested. They only see bytes that go through `Written.write`, as all do now. They say nothing about a run that panics, and they assume that the library's claims are true.
+The proofs start from the types and limits that the converter is given, and end with the copy's bytes and the report's numbers. Reading the command line, laying out the report and getting both files onto the disk whole are only tested. The proofs say nothing about a run that panics, and they assume that the library's claims are true.
+
+For a programmer: the proofs about the copy and about what's refused are of `write_copy`, and src/faithful.stet has what they say. They only see bytes that go through `Written.write`, as all do now.
 
 ## What's only tested
 - That subtracting in `f32` gives the exact error. It's tried for every 16-bit element, and for a sample of `f32`s.
 - Which NaN a NaN becomes.
-- Reading a limit, and comparing a cost with it, exactly.
+- That every `--limit` is read correctly and passed to the converter, and that a cost is compared with it exactly.
 - That the copy and the table are byte for byte those from naming the chosen types.
 - That no saved tensor is over a limit even if the input changes without moving its times.
-- Which list of types the options and patterns choose for a tensor, the report's text, the messages and the exit codes.
+- Which list of types the options and patterns choose for a tensor, the report's text, the messages, and the exit codes other than those above.
 - That converting the data doesn't panic. It does if the copy's data would be over 64 PiB.
 - That a damaged header is refused without loading the weights behind it.
-- That the run fails and saves nothing if the input changes. That's checked on every run, by the file's size and its modification and status change times. A write that moves none of them goes unnoticed, as one through a memory mapping can, unless it changes what a tensor costs after its trial.
+- That the run fails and saves nothing if the input changes. That's checked on every run, by the file's size and its modification and status change times. A write that moves none of them goes unnoticed, as one through a memory mapping can, unless it changes what a tensor costs after its trial. The status change time is ignored if the input is removed or gets a hard link during the run, so putting the modification time back then hides a write too.
 - That a kill, a power cut or a failing disk leaves the earlier output or the whole new one, and that an unfinished copy is removed.
 - That a pipe, a folder or a link to the input is refused as the output.
-- That a kill, a power cut or a failing disk leaves the earlier report or the whole new one, and that Ctrl-C leaves both the new copy and the new report, or neither.
+- That a kill, a power cut or a failing disk leaves the earlier report or the whole new one, and that one Ctrl-C leaves both the new copy and the new report, or neither, if the disk finishes within 5 seconds.
 - That a FILE that can't be created, or is the input or the output under any name, is found before anything is converted, and that the report never replaces the copy.
 
 The tests compare whole files with a slow model, and half floats with Python's. Tensors are converted in runs of 65,536 elements, so they try several runs for each pair of types. slow/huge.sh tries a tensor of over 2^32 elements.
