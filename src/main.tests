@@ -897,3 +897,52 @@ test "two runs with one report act as if one ran after the other" with scenarios
     check_concurrent(reporting, "in other {other} --report cost.txt")
   })
 }
+
+// The hidden files in which `out` and `cost` are written.
+const unfinished_copy = ".out.19f79b1921bbcfff.saving~"
+const unfinished_report = ".cost.0bef0691197c9f78.saving~"
+
+fn one_tensor() -> List<u8> {
+  packed([("w", :f32, model.data_of(:f32, [0x3f00_0000, 0x3e4c_4c4c, 0x4000_0000]))])
+}
+
+test "a file with the name of an unfinished save is refused, and no file is touched"
+    with scenarios {
+  (command, name) = each(
+    ("{unfinished_copy} out --limit rounded=0", "{unfinished_copy}"),
+    ("{unfinished_report} out --report cost", "{unfinished_report}"),
+    ("in {unfinished_report} --report cost", "{unfinished_report}"),
+    ("in out --report {unfinished_copy}", "{unfinished_copy}"),
+    ("link out --limit rounded=0", "link"),
+  )
+
+  with_input(one_tensor(), () => {
+    for leftover in [unfinished_copy, unfinished_report] { write_file(leftover, one_tensor()) }
+    file_details.make_symlink(system.any_path(unfinished_copy), "link")
+    earlier = io.list(".")
+    result = run_command("{command} --to bf16")
+    expect io.list(".") == earlier
+    expect result.exit_code == 2 and result.stdout == ""
+    expect result.stderr.contains("{name}: ") and result.stderr.contains("rename")
+  })
+}
+
+test "other names that begin with a dot work, and leftovers are cleared away" with scenarios {
+  stdout = """
+    tensor  from  to    elements  exact  rounded  overflowed  subnormal  flushed  largest error
+    w       f32   bf16         3      2        1           0          0        0  0.00029104948
+    total   -     -            3      2        1           0          0        0  0.00029104948
+
+    """
+  input = each(".in", ".in.saving~", ".partial-tree-of-in")
+  with_input([], () => {
+    for name in [input, unfinished_copy, unfinished_report] { write_file(name, one_tensor()) }
+    for (output, report) in [(".out.saving", ".cost~"), ("out", "cost")] {
+      expect run_command("{input} {output} --to bf16 --report {report}") == CommandResult { stdout }
+    }
+
+    expect file_names().filter(name => name != input)
+      == [".cost~", ".out.saving", "cost", "in", "out"]
+    expect read_file_bytes(input) == one_tensor()
+  })
+}
