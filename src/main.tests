@@ -946,3 +946,73 @@ test "other names that begin with a dot work, and leftovers are cleared away" wi
     expect read_file_bytes(input) == one_tensor()
   })
 }
+
+// Kills a run before each of its file operations, and returns the names that it may leave behind.
+fn names_left_by_kills(command: Str) -> List<Text> {
+  var names = List<Text>()
+  for operation in 1..200 {
+    process = start_command(command)
+    (_, killed) = sim.pause_at_file_operation(
+      operation,
+      1m,
+      () => process.wait_for_exit(2m),
+      _ => process.signal(:kill),
+    )
+
+    for name in file_names().filter(name => name != "in") {
+      _ = names.push_unique(name)
+      io.remove("./{name}")
+    }
+
+    if killed is none { break }
+  }
+
+  names
+}
+
+type Alias = itself | long_way | link | chain | hard_link
+
+// Returns a path to the file with this name.
+fn path_by(alias: Alias, name: Str) -> Text {
+  match alias {
+    :itself => return name
+    :long_way => return "data/../{name}"
+    :link => file_details.make_symlink(system.any_path(name), "alias")
+    :chain => {
+      file_details.make_symlink(system.any_path(name), "step")
+      file_details.make_symlink("step", "alias")
+    }
+    :hard_link => file_details.make_hard_link("./{name}", "alias")
+  }
+
+  "alias"
+}
+
+type Role = input | output | report
+
+test "no run loses a file of mine, whatever it's called" (role: Role, alias: Alias) with scenarios {
+  with_input(one_tensor(), () => {
+    ordinary = "in out --to bf16 --report cost"
+    names = names_left_by_kills(ordinary)
+    expect names.size == 4
+    name = names[Sim.below(names.size)]
+    write_file(name, one_tensor())
+    path = path_by(alias, name)
+    options = if Sim.below(2) == 0 { "--to bf16" } else { "--to bf16 --limit rounded=0" }
+    result = run_command(match role {
+      :input => "{path} out {options} --report cost"
+      :output => "in {path} {options} --report cost"
+      :report => "in out {options} --report {path}"
+    })
+
+    if role is :input or result.exit_code != 0 {
+      expect io.read(system.any_path(path)) == one_tensor()
+    } else {
+      // What was saved is still there after other runs have cleared their leftovers away.
+      expect run_command(ordinary).exit_code == 0
+      expect io.stat(system.any_path(path)) is not none
+    }
+
+    expect read_file_bytes("in") == one_tensor()
+  })
+}
