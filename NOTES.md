@@ -10,7 +10,7 @@ None.
 4. Widening and then narrowing gives back the original bits of every value that isn't a NaN.
 5. A header is refused if a tensor's shape and type disagree with its byte length, or if two tensors overlap.
 6. Converting in pairs gives the same bytes and the same report as converting one element at a time.
-7. My original is never changed, and I never get half a copy.
+7. No run changes or removes my original, whatever it's called, and I never get half a copy.
 8. Every tensor is in the copy, whole, where the copy's header says.
 9. No saved copy has a tensor that's over a limit I gave.
 10. A tensor never gets a later type in its list when an earlier one meets the limits.
@@ -38,6 +38,7 @@ None.
 - An existing output is replaced, unless it's the input or a link to it.
 - The input has to be a regular file, and the output can't be a pipe. If the input changes while it's being read, the run fails and saves nothing. Renaming it or changing its permissions counts too. If it's removed, or another file is renamed over it, the copy is of the file that was opened.
 - Ctrl-C removes the unfinished copy. A kill or a power cut may leave it as a hidden file, which the next run with that output removes.
+- An unfinished save has a name like `.out.19f79b1921bbcfff.saving~`. An input, an output or a `--report` file with any name of that kind, in either case, or that's a symbolic link to one, is refused with exit code 2 before any file is touched. That holds even if it doesn't exist.
 - With a limit, the types are tried before the copy is written. If a tensor then costs something other than it did in its trial, the input has changed, whatever its times say. That keeps rule 9.
 - A refused checkpoint (exit code 1), an input that changes and an output or a `--report` file that can't be created (all 2) come before "nothing fits" (4), and print no report.
 - An AMOUNT has no sign, and has digits on both sides of any point, so `+1`, `.5` and `5.` are refused. Only an error that isn't a percentage may have an exponent. One that's too small for an `f32` is 0, and `Infinity` is refused.

@@ -10,6 +10,7 @@ import ./layout
 import ./limit { Limit }
 import ./report
 import ./report_file
+import ./unfinished { UnsafeName }
 
 // The copy and the report are the only files that are ever written, and neither is the original.
 claim never uses files except [files.read, checkpoint.convert, report_file.check, report_file.save]
@@ -65,10 +66,14 @@ fn complain_of_loss(loss: Str) -> u8 {
 }
 
 // Returns what went wrong, if anything, while working on the report's file.
-fn trouble_with(file: cli.File, work: fn() fails report_file.Clash | io.Error) -> Text? {
+fn trouble_with(
+  file: cli.File,
+  work: fn() fails report_file.Clash | UnsafeName | io.Error,
+) -> Text? {
   work() catch e {
     return match e {
       report_file.Clash(clash) => "{file.text()}: it would replace {clash.checkpoint}"
+      UnsafeName(name) => name.message()
       io.Error(error) => error.unquoted()
     }
   }
@@ -95,6 +100,12 @@ fn run(options: Options) -> u8 {
       or checkpoint.convert failed _
   }
 
+  // Beginning a save clears a leftover away, so the checkpoints' names are checked before that.
+  claim before io.save_with(_, _, _) {
+    unfinished.refuse_as_input(options.input.path()) returned _
+      and unfinished.refuse_as_output(options.output.path()) returned _
+  }
+
   // Nothing is converted until the report's file has passed its check.
   claim before checkpoint.convert(_, _, _, _) {
     options.report is none or report_file.check returned _
@@ -109,6 +120,8 @@ fn run(options: Options) -> u8 {
   }
 
   (input, output) = (options.input.path(), options.output.path())
+  unfinished.refuse_as_input(input)
+  unfinished.refuse_as_output(output)
   if io.is_same_file(input, output) {
     return complain(exit_trouble, "the copy would replace the original")
   }
@@ -159,6 +172,7 @@ fn run_or_complain(options: Options) -> u8 {
     match e {
       layout.Damage(damage) => complain(exit_refused, "{options.input.text()}: {damage}")
       header.Refusal(refusal) => complain(exit_refused, "{options.input.text()}: {refusal}")
+      UnsafeName(name) => complain(exit_trouble, name.message())
       io.Error(error) => complain(exit_trouble, error.unquoted())
     }
   }

@@ -1,6 +1,7 @@
 // Saves the report in a file of its own, which is neither the original nor the copy.
 import file_details
 import io
+import ./unfinished
 
 // The report's file is one of the checkpoints.
 pub table Clash | checkpoint: Str {
@@ -15,6 +16,7 @@ pub fn check(path: Path, input: Path, output: Path) {
   claim never uses files except [files.read, io.save_with]
   claim io.save_with never returned _
 
+  unfinished.refuse_as_output(path)
   refuse_checkpoints(path, input, output)
 
   // The library refuses this too, but may only say that it's invalid.

@@ -214,6 +214,27 @@ def test_the_next_run_removes_what_a_kill_left():
     os.remove("new")
 
 
+def test_a_leftover_is_refused_by_any_route():
+    original = header(F32, 1) + bytes(4)
+    write("in", original)
+    (leftover,) = interrupt_a_long_run(signal.SIGKILL)
+    write(leftover, original)
+    os.mkdir("routes")
+    os.symlink(f"../{leftover}", "routes/link")
+    os.symlink("link", "routes/chain")
+    os.symlink(leftover, "routes/dangling")
+    for path in [leftover, os.path.abspath(leftover), "routes/link", "routes/chain", "routes/dangling"]:
+        for paths in [(path, "new"), ("in", path), ("in", "new", "--report", path)]:
+            stderr = run(*paths, "--to", "f16", exit_code=2).stderr
+            assert path in stderr and "rename" in stderr, (paths, stderr)
+    with open(leftover, "rb") as file:
+        command = [os.environ["PROGRAM"], "/dev/stdin", "new", "--to", "f16"]
+        done = subprocess.run(command, stdin=file, capture_output=True, text=True)
+    assert done.returncode == 2 and "rename" in done.stderr, done
+    assert read(leftover) == original and not os.path.exists("new")
+    os.remove(leftover)
+
+
 def test_a_large_tensor(count):
     # The file is sparse, so it takes no room. Only its last element isn't zero.
     with open("large", "wb") as file:
@@ -243,4 +264,5 @@ test_a_report_is_saved_through_a_link()
 test_a_long_report_is_saved_before_anyone_reads_it()
 test_a_signal_leaves_no_file_behind()
 test_the_next_run_removes_what_a_kill_left()
+test_a_leftover_is_refused_by_any_route()
 test_a_large_tensor(int(os.environ.get("LARGE_COUNT", 100_000_001)))
