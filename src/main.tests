@@ -1016,3 +1016,22 @@ test "no run loses a file of mine, whatever it's called" (role: Role, alias: Ali
     expect read_file_bytes("in") == one_tensor()
   })
 }
+
+test "a write isn't hidden by putting the time back and linking or removing the input"
+    with scenarios {
+  (zeros, twos) = (singles([0.0]), singles([2.0]))
+  (input, halves) = (packed([("a", :f32, zeros), ("b", :f32, zeros)]), List.filled(2, u8(0)))
+  is_removed = each(false, true)
+  with_input([], () => {
+    outcomes = outcomes_of_change("--to f16", input, () => {
+      change_input(:rewritten, packed([("a", :f32, twos), ("b", :f32, twos)]), true)
+      if is_removed {
+        io.remove("in")
+      } else {
+        file_details.make_hard_link("in", "./{Clock.now()}")
+      }
+    })
+
+    expect not outcomes.has(packed([("a", :f16, halves), ("b", :f16, [0, 0x40])]))
+  })
+}
