@@ -1035,3 +1035,55 @@ test "a write isn't hidden by putting the time back and linking or removing the 
     expect not outcomes.has(packed([("a", :f16, halves), ("b", :f16, [0, 0x40])]))
   })
 }
+
+// What another program can do to a file that it has open, and that's called "in" to begin with.
+type Touch = write | grow | cut | put_time_back | chmod | link | rename | remove | replace
+
+fn touch(how: Touch, file: io.File, modified: system.FileTime) {
+  is_named = io.exists("in")
+  match how {
+    :write => file.write_at(file.size() - 1, [0x3f])
+    :grow => file.add([0])
+    :cut => file.resize(file.size() - 1)
+    :put_time_back => file_details.set_metadata(file, modified: modified)
+    :chmod => file_details.set_metadata(file, mode: 0o600)
+    :link => if is_named and not io.exists("backup") { file_details.make_hard_link("in", "backup") }
+    :rename => if is_named { io.rename("in", "moved") }
+    :remove => io.remove("in")
+    :replace => io.save("in", one_tensor())
+  }
+}
+
+// The change comes before each file operation in turn. It's too early before the first, since the
+// run hasn't begun, and it can only be too late once all of the copy has been written.
+test "nothing is saved if anything touches the input" (first: Touch, more: List<Touch>)
+    with scenarios {
+  with_input(one_tensor(), () => {
+    command = "{reporting}{if Sim.below(2) == 0 { "" } else { " --limit overflowed=0" }}"
+    expect run_command(command).exit_code == 0
+    whole_copy = read_file_bytes("out")
+    for operation in 2..200 {
+      for name in file_names() { io.remove("./{name}") }
+      write_file("in", one_tensor())
+      for name in ["out", "cost.txt"] { write_file(name, "earlier") }
+      file = io.open_to_write("in")
+      modified = file.stat().modified
+      (result, is_in_time) = sim.pause_at_file_operation(
+        operation,
+        1m,
+        () => run_command(command),
+        _ => {
+          scenarios.wait(1s)
+          for how in [first] + more.first_items(3) { touch(how, file, modified) }
+          file_names().all(name => read_file_bytes(name) != whole_copy)
+        },
+      )
+
+      if is_in_time != true { break }
+      expect result.exit_code == 2 and result.stdout == ""
+      expect result.stderr.starts_with("tensorconv: in: ")
+      expect scenarios.read_file("out") == "earlier"
+        and scenarios.read_file("cost.txt") == "earlier"
+    }
+  })
+}
