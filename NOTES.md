@@ -17,12 +17,13 @@ None.
 11. The copy and the table are exactly what I'd get by naming the chosen types myself, with no limits.
 12. A saved report is the whole report of that run, byte for byte. I never get part of one.
 13. A run that saves no copy leaves an earlier report as it was.
+14. If the input's size, modification time or status change time moves during a run, nothing is saved.
 
 ## Other rules
 - A value that's unchanged but newly subnormal, such as 2^-15 as a half float, counts as subnormal and adds nothing to the largest error. One that was subnormal already counts as exact, rounded or flushed.
 - The largest error is absolute, so it's `Infinity` for a tensor in which anything overflowed.
 - The largest error is printed with just enough digits to identify it as an `f32`, so 2^63 is 9223372000000000000. Rule 2 is about that `f32`. Read as a decimal or a double, it can be a hair below the true error.
-- The input isn't read again just to be sure that it didn't change. So a write through a memory mapping that moves none of its times can give a copy with some old weights and some new ones, and exit code 0.
+- The input isn't read again just to be sure that it didn't change. So a write that moves none of its times during the run, as one through a memory mapping or one that was already under way may not, can give a copy with some old weights and some new ones, and exit code 0.
 - A new copy gets the usual permissions of a new file, even if its original is private.
 - A report that's redirected to the input or the output isn't refused. With `> OUTPUT` the copy replaces the report, and with `>> INPUT` the report is added to the original. Both exit with 0.
 - A `--report` file that's the input or the output, or a link to either, is refused with exit code 2 before anything is converted. That keeps rules 7 and 8. If that only shows once the copy is saved, as with `out` and `OUT` on a disk that ignores case, the report isn't saved, and the exit code is 3.
@@ -36,10 +37,13 @@ None.
 - Names may be empty or repeated. The report shows a control character in one as U+FFFD. A name of over 200 bytes is shown whole, but its line isn't aligned with the others.
 - A `--set` that applies to no tensor gets a warning and doesn't fail the run, so that one command line can serve every shard of a model.
 - An existing output is replaced, unless it's the input or a link to it.
-- The input has to be a regular file, and the output can't be a pipe. If the input changes while it's being read, the run fails and saves nothing. Renaming it or changing its permissions counts too. If it's removed, or another file is renamed over it, the copy is of the file that was opened.
+- The input has to be a regular file, and the output can't be a pipe.
+- Rule 14 gives exit code 2, and covers linking, renaming, removing or replacing the input, and changing its permissions. For it, a run lasts until the copy is on the disk and about to take its name. A later change undoes nothing, and doesn't stop the report.
+- An input that's a hard link to a leftover isn't refused, and isn't lost. But a run that clears that leftover away moves the input's status change time, so it fails by rule 14. The next one works.
 - Ctrl-C removes the unfinished copy. A kill or a power cut may leave it as a hidden file, which the next run with that output removes.
 - An unfinished save has a name like `.out.19f79b1921bbcfff.saving~`. An input, an output or a `--report` file with any name of that kind, in either case, or that's a symbolic link to one, is refused with exit code 2 before any file is touched. That holds even if it doesn't exist.
 - With a limit, the types are tried before the copy is written. If a tensor then costs something other than it did in its trial, the input has changed, whatever its times say. That keeps rule 9.
+- An input that changes gets exit code 2 even if what was read of it would be refused.
 - A refused checkpoint (exit code 1), an input that changes and an output or a `--report` file that can't be created (all 2) come before "nothing fits" (4), and print no report.
 - An AMOUNT has no sign, and has digits on both sides of any point, so `+1`, `.5` and `5.` are refused. Only an error that isn't a percentage may have an exponent. One that's too small for an `f32` is 0, and `Infinity` is refused.
 - A limit that's given twice gets two lines in the report.

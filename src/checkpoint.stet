@@ -1,5 +1,5 @@
 // Converts a checkpoint file a run of elements at a time, so that its size doesn't affect memory.
-import file_details
+import file_changes
 import io
 import ./choice { Candidates }
 import ./elements
@@ -15,6 +15,7 @@ import ./magnitude { is_largest, largest_in_run, largest_of_both }
 import ./paired { convert_run, max_count }
 import ./precision { Precision }
 import ./report { Report, Row }
+import ./stamp { Stamp }
 import ./tally { Tally }
 import ./written { Written }
 
@@ -22,23 +23,41 @@ import ./written { Written }
 pub data NothingFits { report: Report }
 
 // Saves a copy in which each tensor has the first of its candidates that meets the limits, and
-// returns what that cost. If it fails, whatever was at `output` is left as it was.
+// returns what that cost. `started` is the input's stamp from when the run began. If it fails,
+// whatever was at `output` is left as it was.
 pub fn convert(
   input: Path,
   output: Path,
   choose: fn(Tensor) -> Candidates,
   limits: [Limit],
+  started: Stamp?,
 ) -> Report {
-  claim never uses files except [files.read, io.save_with]
+  claim never uses files except [files.read, save_unless_changed]
   claim before io.save_with(path, _, _) { path == output }
+  claim before file_changes.save_by_writer(path, _, _) { path == output }
   claim before write_copy(source, _, _, _, _) { source.name == input.display() }
 
   // Nothing is saved over the copy, and no second one is added to it.
-  claim io.save_with.calls.size <= 1 and write_copy.calls.size <= 1
+  claim io.save_with.calls.size + file_changes.save_by_writer.calls.size <= 1
+  claim write_copy.calls.size <= 1
+
+  // The input is found to be unchanged after it's been read, and after the copy has been synced.
+  claim if succeeds {
+    after write_copy(source, _, _, _, _) returned _ {
+      stamp.fail_if_changed(source, started) returned _
+    }
+  }
+
+  claim file_changes.Writer.sync returned _ or file_changes.save_by_writer never returned _
+  claim after file_changes.Writer.sync(_) returned _ {
+    stamp.fail_if_changed(since: started) called
+  }
+
+  claim if stamp.fail_if_changed failed _ { fails and file_changes.save_by_writer never returned _ }
 
   // The report is that of the copy that was saved.
   claim if succeeds {
-    io.save_with returned _
+    (io.save_with returned _ or file_changes.save_by_writer returned _)
       and write_copy never failed
       and last write_copy returned report
       and identical(report, result)
@@ -51,6 +70,7 @@ pub fn convert(
 
   claim if fails NothingFits(unsaved) {
     io.save_with never returned _
+      and file_changes.save_by_writer never returned _
       and unsaved.report.copy_size is none
       and last write_copy returned report
       and identical(report, unsaved.report)
@@ -58,32 +78,58 @@ pub fn convert(
 
   // The library refuses these too, but only says that they're invalid.
   file = io.open(input)
-  if file.stat().kind is not :file | :folder { fail file.error(:not_file) }
+  kind = file.stat().kind
+  if kind is not :file {
+    fail file.error(if kind is :folder { :is_folder } else { :not_file })
+  }
+
   if io.stat(output)?.kind is some(:folder) { fail io.error(output, :is_folder) }
 
   var report = Report { rows: [], trials: [], input_size: 0, copy_size: none }
-  io.save_with(output, add => {
-    report = fail_if_touched(file, () => {
-      var written = Written()
-      write_copy(file, choose, limits, edit written, add)
-    })
-
-    // This comes after the check, since a changed input may be why nothing fits.
+  save_unless_changed(output, file, started, add => {
+    var written = Written()
+    report = write_copy(file, choose, limits, edit written, add)
     if report.copy_size is none { fail NothingFits { report } }
   })
 
   report
 }
 
-// `fail_if_changed` goes by the modification time, which a writer can put back. It can't do that to
-// the status change time. But that also moves when the file gains or loses a name, as when it's
-// removed or replaced, which leaves its contents as they were.
-fn fail_if_touched<T: Owned, E>(file: io.File, work: fn() -> T fails E | io.Error) -> T {
-  earlier = file_details.metadata_of(file)
-  outcome = file.fail_if_changed(work)
-  later = file_details.metadata_of(file)
-  if later.changed != earlier.changed and later.links == earlier.links { fail file.error(:changed) }
-  outcome
+// Saves like `io.save_with`, but only if `source` still has its stamp at the last moment.
+inline fn save_unless_changed<E>(
+  path: Path,
+  source: io.File,
+  since: Stamp?,
+  fill: fn(fn([u8]) fails io.Error) fails E | io.Error,
+) {
+  claim never uses files except [
+    files.read,
+    fill,
+    io.save_with,
+    file_changes.save_by_writer,
+    file_changes.Writer.add,
+    file_changes.Writer.sync,
+  ]
+
+  {
+    if io.stat(path)?.kind is some(:char_device) {
+      // There's no Writer for /dev/null.
+      io.save_with(path, fill)
+      stamp.fail_if_changed(source, since)
+    } else {
+      file_changes.save_by_writer(path, writer => {
+        fill(piece => writer.add(piece))
+
+        // The save would do this too, but after the check, and it can take longer than converting.
+        writer.sync()
+        stamp.fail_if_changed(source, since)
+      })
+    }
+  } catch e {
+    // A change may be why the checkpoint was refused, or why nothing fits.
+    stamp.fail_if_changed(source, since)
+    fail e
+  }
 }
 
 fn write_copy(

@@ -10,12 +10,13 @@ import ./layout
 import ./limit { Limit }
 import ./report
 import ./report_file
+import ./stamp
 import ./unfinished { UnsafeName }
 
 // The copy and the report are the only files that are ever written, and neither is the original.
 claim never uses files except [files.read, checkpoint.convert, report_file.check, report_file.save]
 
-claim before checkpoint.convert(original, target, _, _) {
+claim before checkpoint.convert(original, target, _, _, _) {
   io.is_same_file(original, target) returned false
 }
 
@@ -81,6 +82,11 @@ fn trouble_with(
   none
 }
 
+spec fn are_names_safe(options: Options) -> Bool {
+  unfinished.refuse_as_input(options.input.path()) returned _
+    and unfinished.refuse_as_output(options.output.path()) returned _
+}
+
 fn run(options: Options) -> u8 {
   // A run that saves no copy leaves an earlier report as it was.
   claim before report_file.save(_, _, _, _) { checkpoint.convert returned _ }
@@ -100,19 +106,17 @@ fn run(options: Options) -> u8 {
       or checkpoint.convert failed _
   }
 
-  // Beginning a save clears a leftover away, so the checkpoints' names are checked before that.
-  claim before io.save_with(_, _, _) {
-    unfinished.refuse_as_input(options.input.path()) returned _
-      and unfinished.refuse_as_output(options.output.path()) returned _
-  }
+  // Beginning a save clears a leftover away, so the checkpoints' names are checked before either.
+  claim before report_file.check(_, _, _) { are_names_safe(options) }
+  claim before checkpoint.convert(_, _, _, _, _) { are_names_safe(options) }
 
   // Nothing is converted until the report's file has passed its check.
-  claim before checkpoint.convert(_, _, _, _) {
+  claim before checkpoint.convert(_, _, _, _, _) {
     options.report is none or report_file.check returned _
   }
 
   // Once the copy is saved, losing one form of the report doesn't stop the other, and isn't hidden.
-  claim after checkpoint.convert(_, _, _, _) returned _ {
+  claim after checkpoint.convert(_, _, _, _, _) returned _ {
     succeeds
       and io.write_stdout called
       and (options.report is none or report_file.save called)
@@ -120,6 +124,7 @@ fn run(options: Options) -> u8 {
   }
 
   (input, output) = (options.input.path(), options.output.path())
+  started = stamp.of(input)
   unfinished.refuse_as_input(input)
   unfinished.refuse_as_output(output)
   if io.is_same_file(input, output) {
@@ -139,6 +144,7 @@ fn run(options: Options) -> u8 {
     output,
     tensor => choice.types_for(tensor),
     options.limit,
+    started,
   ) catch checkpoint.NothingFits(unsaved) {
     unsaved.report
   }

@@ -333,9 +333,8 @@ test "an input that changes during the run is never mixed with the new one" with
   outcomes.dedup()
   noticed = "tensorconv: in: it has changed since it was read\n"
   expected: List<Text> = match change {
-    :rewritten => ["new", noticed, "old"]
+    :rewritten | :replaced => ["new", noticed, "old"]
     :cut_short => ["tensorconv: in: tensor 'b' runs past the end of the file\n", noticed, "old"]
-    :replaced => ["new", "old"]  // The file that's open still has all of its old contents.
   }
 
   expect outcomes == expected
@@ -630,7 +629,7 @@ test "a change is reported, whether or not anything fitted" with scenarios {
     expect outcomes_of_change(options, small, () => change_input(:rewritten, large, keeps_time))
       == ["exit 4".bytes, "exit 2".bytes, saved]
     expect outcomes_of_change(options, large, () => change_input(:rewritten, small, keeps_time))
-      == [saved, "exit 2".bytes, "exit 4".bytes]
+      == [saved, "exit 2".bytes]
   })
 }
 
@@ -1079,9 +1078,9 @@ test "nothing is saved if anything touches the input" (first: Touch, more: List<
         },
       )
 
-      if is_in_time != true { break }
-      expect result.exit_code == 2 and result.stdout == ""
-      expect result.stderr.starts_with("tensorconv: in: ")
+      if not (is_in_time else panic("the run ended before it wrote its copy")) { break }
+      expect result == failure(2, "in: it has changed since it was read")
+        or (result == failure(2, "in: no such file or folder") and not io.exists("in"))
       expect scenarios.read_file("out") == "earlier"
         and scenarios.read_file("cost.txt") == "earlier"
     }

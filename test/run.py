@@ -1,5 +1,6 @@
 #!/usr/bin/env python3
 """Runs the built program, $PROGRAM, on files that Python writes and reads by itself."""
+import contextlib
 import math
 import os
 import random
@@ -235,6 +236,42 @@ def test_a_leftover_is_refused_by_any_route():
     os.remove(leftover)
 
 
+@contextlib.contextmanager
+def stopped_run(folder, *arguments):
+    """Converts 2^26 zeros from "zeros", and stops the run once it has begun its copy in `folder`."""
+    write("zeros", header(F32, 1 << 26))
+    os.truncate("zeros", len(header(F32, 1 << 26)) + (4 << 26))
+    time.sleep(0.02)  # A change within one tick of the disk's clock would move no time.
+    command = [os.environ["PROGRAM"], "zeros", *arguments, "--to", "f16"]
+    process = subprocess.Popen(command, stdout=subprocess.DEVNULL, stderr=subprocess.PIPE, text=True)
+    while True:
+        process.send_signal(signal.SIGSTOP)
+        assert os.WIFSTOPPED(os.waitpid(process.pid, os.WUNTRACED)[1])
+        if any(name.startswith(".out.") for name in os.listdir(folder)):
+            break
+        process.send_signal(signal.SIGCONT)
+        time.sleep(0.0005)
+    try:
+        yield process
+    finally:
+        process.send_signal(signal.SIGCONT)
+        process.wait()
+
+
+def test_a_write_is_not_hidden_by_a_change_of_name():
+    os.mkdir("mixed")
+    for change_name in [lambda: os.link("zeros", "backup"), lambda: os.remove("zeros")]:
+        with stopped_run("mixed", "mixed/out", "--report", "mixed/cost") as process:
+            earlier = os.stat("zeros")
+            with open("zeros", "r+b") as file:
+                for at in [len(header(F32, 0)), earlier.st_size - 4]:
+                    os.pwrite(file.fileno(), struct.pack("<f", 2), at)
+            os.utime("zeros", ns=(earlier.st_atime_ns, earlier.st_mtime_ns))
+            change_name()
+        assert process.returncode == 2 and "has changed" in process.stderr.read()
+        assert os.listdir("mixed") == []
+
+
 def test_a_large_tensor(count):
     # The file is sparse, so it takes no room. Only its last element isn't zero.
     with open("large", "wb") as file:
@@ -265,4 +302,5 @@ test_a_long_report_is_saved_before_anyone_reads_it()
 test_a_signal_leaves_no_file_behind()
 test_the_next_run_removes_what_a_kill_left()
 test_a_leftover_is_refused_by_any_route()
+test_a_write_is_not_hidden_by_a_change_of_name()
 test_a_large_tensor(int(os.environ.get("LARGE_COUNT", 100_000_001)))
