@@ -272,6 +272,20 @@ def test_a_write_is_not_hidden_by_a_change_of_name():
         assert os.listdir("mixed") == []
 
 
+def test_a_report_stays_with_its_folder():
+    for folder in ["v1", "v2"]:
+        os.mkdir(folder)
+        write(f"{folder}/cost", b"earlier")
+    os.symlink("v1", "current")
+    with stopped_run("v1", "current/out", "--report", "current/cost") as process:
+        os.remove("current")
+        os.symlink("v2", "current")
+    assert process.returncode == 0
+    assert os.listdir("v2") == ["cost"] and read("v2/cost") == b"earlier"
+    assert sorted(os.listdir("v1")) == ["cost", "out"] and read("v1/cost").startswith(b"tensor")
+    os.remove("v1/out")
+
+
 def test_a_large_tensor(count):
     # The file is sparse, so it takes no room. Only its last element isn't zero.
     with open("large", "wb") as file:
@@ -303,4 +317,5 @@ test_a_signal_leaves_no_file_behind()
 test_the_next_run_removes_what_a_kill_left()
 test_a_leftover_is_refused_by_any_route()
 test_a_write_is_not_hidden_by_a_change_of_name()
+test_a_report_stays_with_its_folder()
 test_a_large_tensor(int(os.environ.get("LARGE_COUNT", 100_000_001)))
