@@ -1086,3 +1086,69 @@ test "nothing is saved if anything touches the input" (first: Touch, more: List<
     }
   })
 }
+
+// The ways in which a path to v1/cost can come to lead somewhere else.
+type Diversion = links_switched | folder_moved | folder_remade | link_planted
+
+fn point_links_at(folder: Path) {
+  for link in ["latest", "link"] { io.remove("./{link}") }
+  file_details.make_symlink(folder, "latest")
+  file_details.make_symlink("{folder}/cost", "link")
+}
+
+fn divert(diversion: Diversion) {
+  match diversion {
+    :links_switched => point_links_at("v2")
+    :folder_moved => io.rename("v1", "old")
+    :folder_remade => io.remove_tree("v1")
+    :link_planted => {
+      io.remove("v1/cost")
+      file_details.make_symlink("../v2/cost", "v1/cost")
+    }
+  }
+
+  if not io.exists("v1") { write_file("v1/cost", "another model's") }
+}
+
+// The diversion comes before each file operation in turn, from the first at which the run can be
+// seen to have begun.
+test "a report is only ever saved in the folder that its path first led to" with scenarios {
+  (file, diversion) = (each("v1/cost", "latest/cost", "link"), each(Diversion.all))
+  with_input(one_tensor(), () => {
+    stdout = run_command("in /dev/null --to f16").stdout
+    var has_begun = false, exit_codes = List<Int>()
+    for operation in 1..200 {
+      for folder in ["v1", "v2", "old"] { io.remove_tree("./{folder}") }
+      write_file("v1/cost", "earlier")
+      write_file("v2/cost", "another model's")
+      point_links_at("v1")
+      first_folder = io.Folder.open_to_read("v1")
+      (result, diverted) = sim.pause_at_file_operation(
+        operation,
+        1m,
+        () => run_command("in out --to f16 --report {file}"),
+        _ => {
+          is_due = has_begun or io.list_names("v1") != ["cost"]
+          if is_due { divert(diversion) }
+          is_due
+        },
+      )
+
+      has_begun = diverted else break
+      if not has_begun { continue }
+      _ = exit_codes.push_unique(result.exit_code)
+      expect io.list_names("v2") == ["cost"] and io.read_text("v2/cost") == "another model's"
+      if diversion is :folder_moved | :folder_remade {
+        expect io.list_names("v1") == ["cost"] and io.read_text("v1/cost") == "another model's"
+      }
+
+      if diversion is :links_switched | :folder_moved {
+        expect result == CommandResult { stdout } and first_folder.read_text("cost") == stdout
+      } else if result.exit_code == 3 {
+        expect result.stdout == stdout and result.stderr.contains("the report couldn't be saved")
+      }
+    }
+
+    expect has_begun and exit_codes.has(3) == (diversion is :folder_remade | :link_planted)
+  })
+}
