@@ -18,6 +18,7 @@ None.
 12. A saved report is the whole report of that run, byte for byte. I never get part of one.
 13. A run that saves no copy leaves an earlier report as it was.
 14. If the input's size, modification time or status change time moves during a run, nothing is saved.
+15. A report is only ever saved in the folder that its path led to when the run began.
 
 ## Other rules
 - A value that's unchanged but newly subnormal, such as 2^-15 as a half float, counts as subnormal and adds nothing to the largest error. One that was subnormal already counts as exact, rounded or flushed.
@@ -28,6 +29,7 @@ None.
 - A report that's redirected to the input or the output isn't refused. With `> OUTPUT` the copy replaces the report, and with `>> INPUT` the report is added to the original. Both exit with 0.
 - A `--report` file that's the input or the output, or a link to either, is refused with exit code 2 before anything is converted. That keeps rules 7 and 8. If that only shows once the copy is saved, as with `out` and `OUT` on a disk that ignores case, the report isn't saved, and the exit code is 3.
 - A `--report` file may be `/dev/null`, even if the output is too, but no other device, and no pipe. If it's a symbolic link, the file that it leads to is replaced.
+- A report follows its folder if that's moved during the run. If the folder is removed, or a symbolic link takes the file's name there, the report is lost, with exit code 3.
 - The copy is saved first, then the report, and then the report is printed. A Ctrl-C that comes too late to stop the copy doesn't stop the report from being saved, if that takes under 5 seconds.
 - The copy and the report are two saves. A kill, a second Ctrl-C or a power cut between them leaves the new copy beside the earlier report, as a report that can't be saved does. Two runs that name the same two files at once may leave one's copy beside the other's report.
 - If the disk fails just as a saved file's folder is synced, the new file is in place, but doesn't count as saved. For the copy, the exit code is 2 and the report's file stays as it was. For the report, it's 3.

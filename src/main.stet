@@ -9,7 +9,7 @@ import ./header
 import ./layout
 import ./limit { Limit }
 import ./report
-import ./report_file
+import ./report_file { ReportFile }
 import ./stamp
 import ./unfinished { UnsafeName }
 
@@ -89,13 +89,11 @@ spec fn are_names_safe(options: Options) -> Bool {
 
 fn run(options: Options) -> u8 {
   // A run that saves no copy leaves an earlier report as it was.
-  claim before report_file.save(_, _, _, _) { checkpoint.convert returned _ }
+  claim before report_file.save(_, _, _) { checkpoint.convert returned _ }
 
   // What's saved is the whole report of this run, and is what's printed.
-  claim before report_file.save(path, input, output, text) {
-    options.report is some(file)
-      and path == file.path()
-      and input == options.input.path()
+  claim before report_file.save(checked, output, text) {
+    (any report_file.check(_, _, _) returned found { identical(checked, found) })
       and output == options.output.path()
       and last checkpoint.convert returned findings
       and text == findings.format(options.limit)
@@ -109,6 +107,14 @@ fn run(options: Options) -> u8 {
   // Beginning a save clears a leftover away, so the checkpoints' names are checked before either.
   claim before report_file.check(_, _, _) { are_names_safe(options) }
   claim before checkpoint.convert(_, _, _, _, _) { are_names_safe(options) }
+
+  claim before report_file.check(path, input, output) {
+    options.report is some(file)
+      and path == file.path()
+      and input == options.input.path()
+      and output == options.output.path()
+      and checkpoint.convert never called
+  }
 
   // Nothing is converted until the report's file has passed its check.
   claim before checkpoint.convert(_, _, _, _, _) {
@@ -131,8 +137,9 @@ fn run(options: Options) -> u8 {
     return complain(exit_trouble, "the copy would replace the original")
   }
 
+  var checked: ReportFile? = none
   if options.report is some(file) {
-    trouble = trouble_with(file, () => report_file.check(file.path(), input, output))
+    trouble = trouble_with(file, () => { checked = report_file.check(file.path(), input, output) })
     if trouble is some(why) {
       return complain(exit_trouble, "the report can't be saved: {why}")
     }
@@ -152,8 +159,8 @@ fn run(options: Options) -> u8 {
   // Saving comes before any printing, which may wait for ever on a reader.
   (text, is_saved) = (findings.format(options.limit), findings.copy_size is not none)
   var exit_code: u8 = 0
-  if is_saved and options.report is some(file) {
-    trouble = trouble_with(file, () => report_file.save(file.path(), input, output, text))
+  if is_saved and options.report is some(file) and checked is some(place) {
+    trouble = trouble_with(file, () => report_file.save(place, output, text))
     if trouble is some(why) { exit_code = complain_of_loss("couldn't be saved: {why}") }
   }
 

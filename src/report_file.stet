@@ -1,6 +1,7 @@
 // Saves the report in a file of its own, which is neither the original nor the copy.
 import file_details
 import io
+import ./destination { Destination }
 import ./unfinished
 
 // The report's file is one of the checkpoints.
@@ -11,43 +12,70 @@ pub table Clash | checkpoint: Str {
 
 type Abandoned {}
 
+// A file that has passed its check. /dev/null has no destination. `original` identifies the input,
+// whatever that comes to be called.
+pub type ReportFile { destination: Destination?, original: io.Stat? }
+
 // Fails if the report couldn't be saved at `path`. It leaves every file as it was.
-pub fn check(path: Path, input: Path, output: Path) {
-  claim never uses files except [files.read, io.save_with]
+pub fn check(path: Path, input: Path, output: Path) -> ReportFile {
+  claim never uses files except [files.read, Destination.of, io.save_with]
   claim io.save_with never returned _
+  claim before Destination.of(given) { given == path }
 
   unfinished.refuse_as_output(path)
-  refuse_checkpoints(path, input, output)
+  (existing, original) = (io.stat(path), io.stat(input))
+  refuse_checkpoints(existing, original, output)
 
   // The library refuses this too, but may only say that it's invalid.
-  if io.stat(path)?.kind is some(:folder) { fail io.error(path, :is_folder) }
+  if existing?.kind is some(:folder) { fail io.error(path, :is_folder) }
+  destination = if existing?.kind is none | some(:file) { some(Destination.of(path)) } else { none }
 
-  // Only beginning a save shows that the folder exists, and that it and the file may be written.
+  begin_and_abandon(path)
+  if existing is none and have_one_destination(path, output) { fail Clash.output }
+  ReportFile { destination, original }
+}
+
+// Only beginning a save shows that the folder and the file may be written. It refuses every pipe
+// and device but /dev/null.
+fn begin_and_abandon(path: Path) {
+  claim io.save_with never returned _
+
   io.save_with(path, _ => { fail Abandoned {} }) catch Abandoned(_) {}
-  if io.stat(path) is none and have_one_destination(path, output) { fail Clash.output }
 }
 
 // Replaces the file with the whole report, or else leaves it as it was. Call it once the copy is
 // saved. Ctrl-C doesn't stop it, since that would leave the new copy with the earlier report.
-pub fn save(path: Path, input: Path, output: Path, text: Str) {
-  claim never uses files except [files.read, io.save]
-  claim if succeeds { io.save returned _ }
-  claim before io.save(target, data, _) { target == path and data == text.bytes }
+pub fn save(file: ReportFile, output: Path, text: Str) {
+  claim never uses files except [files.read, Destination.save]
+  claim if succeeds { file.destination is none or Destination.save returned _ }
+
+  // It's only ever saved where it was checked.
+  claim before Destination.save(target, data) {
+    file.destination is some(checked) and identical(target, checked) and data == text.bytes
+  }
 
   // My original is never changed.
-  claim before io.save(target, _, _) { io.is_same_file(target, input) returned false }
+  claim before Destination.save(_, _) {
+    last Destination.stat returned existing and not are_one_file(existing, file.original)
+  }
 
+  destination = file.destination else return
   as_cleanup(() => {
-    // A link may have been made since `check`, or the disk may ignore the case of the copy's name.
-    refuse_checkpoints(path, input, output)
-    io.save(path, text)
+    // A checkpoint may have been moved here since `check`, or the disk may ignore the case of the
+    // copy's name.
+    refuse_checkpoints(destination.stat(), file.original, output)
+    destination.save(text)
   })
 }
 
-// Fails if a save at `path` would replace a checkpoint that exists. /dev/null is never replaced.
-fn refuse_checkpoints(path: Path, input: Path, output: Path) {
-  if io.is_same_file(path, input) { fail Clash.input }
-  if io.is_same_file(path, output) and io.stat(path)?.kind is some(:file) { fail Clash.output }
+// Fails if the file that a save would replace is a checkpoint. /dev/null is never replaced.
+fn refuse_checkpoints(existing: io.Stat?, original: io.Stat?, output: Path) {
+  if are_one_file(existing, original) { fail Clash.input }
+  if existing?.kind is some(:file) and are_one_file(existing, io.stat(output)) { fail Clash.output }
+}
+
+fn are_one_file(first: io.Stat?, second: io.Stat?) -> Bool {
+  first is some(a) and second is some(b) and a.is_same_file(b)
 }
 
 // Whether saves at both paths would create the same file. A save follows a link that leads nowhere

@@ -9,7 +9,7 @@ fn disk_with_files() -> FakeDisk {
 with Fs, Disk, FileInfo, FileControl = disk_with_files()
 
 test "checking a good path changes no file" {
-  check(
+  _ = check(
     each<Path>("cost", "docs/cost", "docs/new", "/dev/null"),
     "in",
     each<Path>("new", "/dev/null"),
@@ -48,18 +48,32 @@ test "a copy that doesn't exist yet is refused, under any name" {
   expect check(each(names), "in", each(names)) fails Clash.output
 }
 
-test "a path that has come to be a checkpoint since its check isn't saved over" {
+test "a checkpoint that has come to be at the path since its check isn't saved over" {
   (checkpoint, clash) = each<(Path, Clash)>(("in", :input), ("out", :output))
-  check("cost", "in", "out")
-  file_details.make_symlink(checkpoint, "cost")
-  expect save("cost", "in", "out", "report") fails Clash(found) and found == clash
+  file = check("cost", "in", "out")
+  file_details.make_hard_link(checkpoint, "cost")
+  expect save(file, "out", "report") fails Clash(found) and found == clash
+  expect io.is_same_file(checkpoint, "cost")
+}
+
+test "the original isn't saved over once it has no other name" {
+  file = check("cost", "in", "out")
+  io.rename("in", "cost")
+  expect save(file, "out", "report") fails Clash.input
+  expect io.read_text("cost") == "earlier in"
+}
+
+test "a link that has been made since the check isn't followed" {
+  file = check("cost", "in", "out")
+  file_details.make_symlink(each<Path>("in", "out", "docs/cost"), "cost")
+  expect save(file, "out", "report") fails io.Error(error) and error == io.error("cost", :link)
   expect Fs.files == disk_with_files().files
 }
 
 test "a disk that ignores case doesn't lose the copy" {
   Fs.ignores_case = true
-  check("NEW", "in", "new")
+  file = check("NEW", "in", "new")
   io.save("new", "copy")
-  expect save("NEW", "in", "new", "report") fails Clash.output
+  expect save(file, "new", "report") fails Clash.output
   expect io.read_text("new") == "copy"
 }
