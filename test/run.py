@@ -1,6 +1,7 @@
 #!/usr/bin/env python3
 """Runs the built program, $PROGRAM, on files that Python writes and reads by itself."""
 import contextlib
+import ctypes
 import math
 import os
 import random
@@ -30,8 +31,9 @@ def read(path):
         return file.read()
 
 
-def run(*arguments, exit_code=0):
-    done = subprocess.run([os.environ["PROGRAM"], *arguments], capture_output=True, text=True)
+def run(*arguments, exit_code=0, first=None):
+    command = [os.environ["PROGRAM"], *arguments]
+    done = subprocess.run(command, capture_output=True, text=True, preexec_fn=first)
     assert done.returncode == exit_code, (arguments, done.returncode, done.stderr)
     return done
 
@@ -286,6 +288,34 @@ def test_a_report_stays_with_its_folder():
     os.remove("v1/out")
 
 
+ME, COLLEAGUE = os.geteuid(), 12345
+CAP_CHOWN, CAP_DAC_OVERRIDE, CAP_DAC_READ_SEARCH, CAP_FOWNER = range(4)
+
+
+def give_up_privileges():
+    """Makes root's next program keep to the permissions that any other user has to."""
+    for capability in [CAP_CHOWN, CAP_DAC_OVERRIDE, CAP_DAC_READ_SEARCH, CAP_FOWNER]:
+        pr_capbset_drop = 24
+        assert ctypes.CDLL(None).prctl(pr_capbset_drop, capability, 0, 0, 0) == 0
+
+
+def share(folder, mode, folder_owner, name, file_owner):
+    """Makes a folder and a file in it, which my group may write."""
+    os.mkdir(folder)
+    write(f"{folder}/{name}", b"earlier")
+    for path, owner, bits in [(f"{folder}/{name}", file_owner, 0o664), (folder, folder_owner, mode)]:
+        os.chown(path, owner, os.getegid())
+        os.chmod(path, bits)
+
+
+def test_a_colleagues_report_stops_the_run():
+    write("in", header(F32, 1) + bytes(4))
+    share("team", 0o3775, COLLEAGUE, "cost", COLLEAGUE)
+    done = run("in", "team/out", "--to", "f16", "--report", "team/cost", exit_code=2, first=give_up_privileges)
+    assert done.stderr == "tensorconv: the report can't be saved: team/cost: access is denied\n"
+    assert done.stdout == "" and os.listdir("team") == ["cost"] and read("team/cost") == b"earlier"
+
+
 def test_a_large_tensor(count):
     # The file is sparse, so it takes no room. Only its last element isn't zero.
     with open("large", "wb") as file:
@@ -318,4 +348,8 @@ test_the_next_run_removes_what_a_kill_left()
 test_a_leftover_is_refused_by_any_route()
 test_a_write_is_not_hidden_by_a_change_of_name()
 test_a_report_stays_with_its_folder()
+if ME == 0 and os.uname().sysname == "Linux":
+    test_a_colleagues_report_stops_the_run()
+else:
+    print("Skipped the tests of a colleague's files, which only root can make.")
 test_a_large_tensor(int(os.environ.get("LARGE_COUNT", 100_000_001)))
