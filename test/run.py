@@ -2,9 +2,11 @@
 """Runs the built program, $PROGRAM, on files that Python writes and reads by itself."""
 import contextlib
 import ctypes
+import itertools
 import math
 import os
 import random
+import shutil
 import signal
 import stat
 import struct
@@ -316,6 +318,30 @@ def test_a_colleagues_report_stops_the_run():
     assert done.stdout == "" and os.listdir("team") == ["cost"] and read("team/cost") == b"earlier"
 
 
+def test_a_file_is_refused_early_exactly_if_the_system_would_not_replace_it():
+    write("in", header(F32, 1) + bytes(4))
+    write("damaged", b"")  # A run that got as far as converting this would exit with 1.
+    os.symlink("shared/file", "to-shared")
+    owners = [ME, COLLEAGUE]
+    for case in itertools.product(
+        [0o2775, 0o3775, 0o1770, 0o3330], owners, owners, [None, give_up_privileges],
+        ["shared/file", "to-shared"], [[], ["out", "--report"]],
+    ):
+        mode, folder_owner, file_owner, first, path, before = case
+        share("shared", mode, folder_owner, "file", file_owner)
+        rename = ["sh", "-c", "echo > shared/new && mv -f shared/new shared/file"]
+        may_replace = subprocess.run(rename, preexec_fn=first, capture_output=True).returncode == 0
+        shutil.rmtree("shared")
+
+        share("shared", mode, folder_owner, "file", file_owner)
+        source, exit_code = ("in", 0) if may_replace else ("damaged", 2)
+        done = run(source, *before, path, "--to", "f16", exit_code=exit_code, first=first)
+        assert (read("shared/file") != b"earlier") == may_replace, case
+        assert may_replace or "shared/file: access is denied" in done.stderr, (case, done)
+        assert os.listdir("shared") == ["file"], case
+        shutil.rmtree("shared")
+
+
 def test_a_large_tensor(count):
     # The file is sparse, so it takes no room. Only its last element isn't zero.
     with open("large", "wb") as file:
@@ -349,6 +375,7 @@ test_a_leftover_is_refused_by_any_route()
 test_a_write_is_not_hidden_by_a_change_of_name()
 test_a_report_stays_with_its_folder()
 if ME == 0 and os.uname().sysname == "Linux":
+    test_a_file_is_refused_early_exactly_if_the_system_would_not_replace_it()
     test_a_colleagues_report_stops_the_run()
 else:
     print("Skipped the tests of a colleague's files, which only root can make.")
