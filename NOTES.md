@@ -39,6 +39,7 @@ None.
 - Names may be empty or repeated. The report shows a control character in one as U+FFFD. A name of over 200 bytes is shown whole, but its line isn't aligned with the others.
 - A `--set` that applies to no tensor gets a warning and doesn't fail the run, so that one command line can serve every shard of a model.
 - An existing output is replaced, unless it's the input or a link to it.
+- In a sticky folder, an existing output or `--report` file is refused with exit code 2 before anything is converted, unless the user owns it, owns the folder or is root. Root is refused too if it has given up that right, as in some containers.
 - The input has to be a regular file, and the output can't be a pipe.
 - Rule 14 gives exit code 2, and covers linking, renaming, removing or replacing the input, and changing its permissions. For it, a run lasts until the copy is on the disk and about to take its name. A later change undoes nothing, and doesn't stop the report.
 - An input that's a hard link to a leftover isn't refused, and isn't lost. But a run that clears that leftover away moves the input's status change time, so it fails by rule 14. The next one works.

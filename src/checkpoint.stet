@@ -2,6 +2,7 @@
 import file_changes
 import io
 import ./choice { Candidates }
+import ./destination { Destination }
 import ./elements
 import ./faithful {
   are_trials, data_of, end_of, has_its_magnitude, is_checkpoint, is_copied, is_faithful, is_packed,
@@ -32,7 +33,12 @@ pub fn convert(
   limits: [Limit],
   started: Stamp?,
 ) -> Report {
-  claim never uses files except [files.read, save_unless_changed]
+  claim never uses files except [
+    files.read,
+    Destination.of,
+    Destination.fail_if_protected,
+    save_unless_changed,
+  ]
   claim before io.save_with(path, _, _) { path == output }
   claim before file_changes.save_by_writer(path, _, _) { path == output }
   claim before write_copy(source, _, _, _, _) { source.name == input.display() }
@@ -83,7 +89,10 @@ pub fn convert(
     fail file.error(if kind is :folder { :is_folder } else { :not_file })
   }
 
-  if io.stat(output)?.kind is some(:folder) { fail io.error(output, :is_folder) }
+  replaced = io.stat(output)?.kind
+  if replaced is some(:folder) { fail io.error(output, :is_folder) }
+
+  if replaced is some(:file) { Destination.of(output).fail_if_protected() }
 
   var report = Report { rows: [], trials: [], input_size: 0, copy_size: none }
   save_unless_changed(output, file, started, add => {

@@ -1,6 +1,7 @@
 // Saves the report in a file of its own, which is neither the original nor the copy.
 import file_details
 import io
+import unix { Metadata }
 import ./destination { Destination }
 import ./unfinished
 
@@ -14,22 +15,29 @@ type Abandoned {}
 
 // A file that has passed its check. /dev/null has no destination. `original` identifies the input,
 // whatever that comes to be called.
-pub type ReportFile { destination: Destination?, original: io.Stat? }
+pub type ReportFile { destination: Destination?, original: Metadata? }
 
 // Fails if the report couldn't be saved at `path`. It leaves every file as it was.
 pub fn check(path: Path, input: Path, output: Path) -> ReportFile {
-  claim never uses files except [files.read, Destination.of, io.save_with]
+  claim never uses files except [
+    files.read,
+    Destination.of,
+    Destination.fail_if_protected,
+    io.save_with,
+  ]
   claim io.save_with never returned _
   claim before Destination.of(given) { given == path }
 
   unfinished.refuse_as_output(path)
-  (existing, original) = (io.stat(path), io.stat(input))
+  (existing, original) =
+    (file_details.metadata(path, follow: true), file_details.metadata(input, follow: true))
   refuse_checkpoints(existing, original, output)
 
   // The library refuses this too, but may only say that it's invalid.
   if existing?.kind is some(:folder) { fail io.error(path, :is_folder) }
   destination = if existing?.kind is none | some(:file) { some(Destination.of(path)) } else { none }
 
+  if destination is some(found) { found.fail_if_protected() }
   begin_and_abandon(path)
   if existing is none and have_one_destination(path, output) { fail Clash.output }
   ReportFile { destination, original }
@@ -56,25 +64,28 @@ pub fn save(file: ReportFile, output: Path, text: Str) {
 
   // My original is never changed.
   claim before Destination.save(_, _) {
-    last Destination.stat returned existing and not are_one_file(existing, file.original)
+    last Destination.metadata returned existing and not are_one_file(existing, file.original)
   }
 
   destination = file.destination else return
   as_cleanup(() => {
     // A checkpoint may have been moved here since `check`, or the disk may ignore the case of the
     // copy's name.
-    refuse_checkpoints(destination.stat(), file.original, output)
+    refuse_checkpoints(destination.metadata(), file.original, output)
     destination.save(text)
   })
 }
 
 // Fails if the file that a save would replace is a checkpoint. /dev/null is never replaced.
-fn refuse_checkpoints(existing: io.Stat?, original: io.Stat?, output: Path) {
+fn refuse_checkpoints(existing: Metadata?, original: Metadata?, output: Path) {
   if are_one_file(existing, original) { fail Clash.input }
-  if existing?.kind is some(:file) and are_one_file(existing, io.stat(output)) { fail Clash.output }
+  if existing?.kind is some(:file)
+      and are_one_file(existing, file_details.metadata(output, follow: true)) {
+    fail Clash.output
+  }
 }
 
-fn are_one_file(first: io.Stat?, second: io.Stat?) -> Bool {
+fn are_one_file(first: Metadata?, second: Metadata?) -> Bool {
   first is some(a) and second is some(b) and a.is_same_file(b)
 }
 

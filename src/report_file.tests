@@ -1,4 +1,5 @@
 import system { FakeDisk }
+import unix { FakeProcess }
 
 fn disk_with_files() -> FakeDisk {
   var disk = FakeDisk.new()
@@ -6,7 +7,7 @@ fn disk_with_files() -> FakeDisk {
   disk
 }
 
-with Fs, Disk, FileInfo, FileControl = disk_with_files()
+with Fs, Disk, FileInfo, FileControl = disk_with_files(), Process = FakeProcess.new()
 
 test "checking a good path changes no file" {
   _ = check(
@@ -66,7 +67,7 @@ test "the original isn't saved over once it has no other name" {
 test "a link that has been made since the check isn't followed" {
   file = check("cost", "in", "out")
   file_details.make_symlink(each<Path>("in", "out", "docs/cost"), "cost")
-  expect save(file, "out", "report") fails io.Error(error) and error == io.error("cost", :link)
+  expect save(file, "out", "report") fails io.Error(error) and error == io.error("cost", :denied)
   expect Fs.files == disk_with_files().files
 }
 
