@@ -33,9 +33,9 @@ def read(path):
         return file.read()
 
 
-def run(*arguments, exit_code=0, first=None):
+def run(*arguments, exit_code=0, first=None, stdin=None):
     command = [os.environ["PROGRAM"], *arguments]
-    done = subprocess.run(command, capture_output=True, text=True, preexec_fn=first)
+    done = subprocess.run(command, stdin=stdin, capture_output=True, text=True, preexec_fn=first)
     assert done.returncode == exit_code, (arguments, done.returncode, done.stderr)
     return done
 
@@ -232,10 +232,11 @@ def test_a_leftover_is_refused_by_any_route():
         for paths in [(path, "new"), ("in", path), ("in", "new", "--report", path)]:
             stderr = run(*paths, "--to", "f16", exit_code=2).stderr
             assert path in stderr and "rename" in stderr, (paths, stderr)
-    with open(leftover, "rb") as file:
-        command = [os.environ["PROGRAM"], "/dev/stdin", "new", "--to", "f16"]
-        done = subprocess.run(command, stdin=file, capture_output=True, text=True)
-    assert done.returncode == 2 and "rename" in done.stderr, done
+    for path, exit_code in [(leftover, 2), ("in", 0)]:
+        for stream in ["/dev/stdin", "/dev/fd/0"]:
+            with open(path, "rb") as file:
+                done = run(stream, "out", "--to", "f16", exit_code=exit_code, stdin=file)
+            assert ("rename" in done.stderr) == (path == leftover), done
     assert read(leftover) == original and not os.path.exists("new")
     os.remove(leftover)
 
