@@ -1152,3 +1152,13 @@ test "a report is only ever saved in the folder that its path first led to" with
     expect has_begun and exit_codes.has(3) == (diversion is :folder_remade | :link_planted)
   })
 }
+
+test "the message names whichever of the output and the report is below a file" with scenarios {
+  with_input(one_tensor(), () => {
+    expect run_command("in in/out --to f16 --report cost")
+      == failure(2, "in/out: it isn't a folder")
+    expect run_command("in out --to f16 --report in/cost")
+      == failure(2, "the report can't be saved: in/cost: it isn't a folder")
+    expect run_command("cost /dev/null --to f16") == failure(2, "cost: no such file or folder")
+  })
+}
