@@ -1162,3 +1162,30 @@ test "the message names whichever of the output and the report is below a file" 
     expect run_command("cost /dev/null --to f16") == failure(2, "cost: no such file or folder")
   })
 }
+
+type Step = file | folder | locked | missing | circle | astray | too_long | dot | up | slash
+
+test "a good report changes no message, whatever the output" (steps: List<Step>) with scenarios {
+  names = steps.first_items(2).map(step => match step {
+    :too_long => "x".repeat(256)
+    :dot => "."
+    :up => "folder/.."
+    :slash => "file/"
+    else => step.name
+  })
+
+  with_input(one_tensor(), () => {
+    for name in ["file", "earlier"] { write_file(name, "earlier") }
+    io.make_folders("folder")
+    file_details.make_folder("locked", 0)
+    file_details.make_symlink("circle", "circle")
+    file_details.make_symlink("file/out", "astray")
+    output = if names.is_empty() { "out" } else { names.join("/") }
+    for input in ["in", "absent"] {
+      for report in ["cost", "earlier"] {
+        command = "{input} {output} --to f16"
+        expect run_command("{command} --report {report}") == run_command(command)
+      }
+    }
+  })
+}
