@@ -28,6 +28,7 @@ None.
 - A new copy gets the usual permissions of a new file, even if its original is private.
 - A report that's redirected to the input or the output isn't refused. With `> OUTPUT` the copy replaces the report, and with `>> INPUT` the report is added to the original. Both exit with 0.
 - A `--report` file that's the input or the output, or a link to either, is refused with exit code 2 before anything is converted. That keeps rules 7 and 8. If that only shows once the copy is saved, as with `out` and `OUT` on a disk that ignores case, the report isn't saved, and the exit code is 3.
+- A bad output beside a good `--report` file gets the message that it would get alone.
 - A `--report` file may be `/dev/null`, even if the output is too, but no other device, and no pipe. If it's a symbolic link, the file that it leads to is replaced.
 - A report follows its folder if that's moved during the run. If the folder is removed, or a symbolic link takes the file's name there, the report is lost, with exit code 3.
 - The copy is saved first, then the report, and then the report is printed. A Ctrl-C that comes too late to stop the copy doesn't stop the report from being saved, if that takes under 5 seconds.

@@ -3,6 +3,7 @@ import file_details
 import io
 import unix { Metadata }
 import ./destination { Destination }
+import ./lookup { if_reachable }
 import ./unfinished
 
 // The report's file is one of the checkpoints.
@@ -79,10 +80,8 @@ pub fn save(file: ReportFile, output: Path, text: Str) {
 // Fails if the file that a save would replace is a checkpoint. /dev/null is never replaced.
 fn refuse_checkpoints(existing: Metadata?, original: Metadata?, output: Path) {
   if are_one_file(existing, original) { fail Clash.input }
-  if existing?.kind is some(:file)
-      and are_one_file(existing, file_details.metadata(output, follow: true)) {
-    fail Clash.output
-  }
+  copied = if_reachable(() => file_details.metadata(output, follow: true))
+  if existing?.kind is some(:file) and are_one_file(existing, copied) { fail Clash.output }
 }
 
 fn are_one_file(first: Metadata?, second: Metadata?) -> Bool {
@@ -92,6 +91,8 @@ fn are_one_file(first: Metadata?, second: Metadata?) -> Bool {
 // Whether saves at both paths would create the same file. A save follows a link that leads nowhere
 // yet, which `is_within` doesn't.
 fn have_one_destination(first: Path, second: Path) -> Bool {
-  (a, b) = (file_details.resolve_link(first), file_details.resolve_link(second))
-  io.is_within(a, b) and io.is_within(b, a)
+  if_reachable(() => {
+    (a, b) = (file_details.resolve_link(first), file_details.resolve_link(second))
+    some(io.is_within(a, b) and io.is_within(b, a))
+  }) else false
 }
