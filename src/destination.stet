@@ -29,6 +29,11 @@ pub fn Destination.metadata(self) -> Metadata? {
   }
 }
 
+// Whether saves at both would create or replace the same name in the same folder.
+pub fn Destination.is_same(self, other: Destination) -> Bool {
+  @name == other.name and @folder_metadata().is_same_file(other.folder_metadata())
+}
+
 const sticky = 0o1000
 const root = 0
 

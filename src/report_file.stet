@@ -15,19 +15,16 @@ pub table Clash | checkpoint: Str {
 type Abandoned {}
 
 // A file that has passed its check. /dev/null has no destination. `original` identifies the input,
-// whatever that comes to be called.
-pub type ReportFile { destination: Destination?, original: Metadata? }
+// whatever that comes to be called, and `of_copy` is where the copy will go.
+pub type ReportFile { destination: Destination?, original: Metadata?, of_copy: Destination? }
 
 // Fails if the report couldn't be saved at `path`. It leaves every file as it was.
 pub fn check(path: Path, input: Path, output: Path) -> ReportFile {
-  claim never uses files except [
-    files.read,
-    Destination.of,
-    Destination.fail_if_protected,
-    io.save_with,
-  ]
+  claim never uses files except [files.read, Destination.fail_if_protected, io.save_with]
   claim io.save_with never returned _
-  claim before Destination.of(given) { given == path }
+  claim if succeeds and result.destination is some(found) {
+    any Destination.of(given) returned opened { given == path and identical(opened, found) }
+  }
 
   unfinished.refuse_as_output(path)
   (existing, original) =
@@ -40,8 +37,10 @@ pub fn check(path: Path, input: Path, output: Path) -> ReportFile {
 
   if destination is some(found) { found.fail_if_protected() }
   begin_and_abandon(path)
-  if existing is none and have_one_destination(path, output) { fail Clash.output }
-  ReportFile { destination, original }
+
+  of_copy = if_reachable(() => some(Destination.of(output)))
+  if destination is some(a) and of_copy is some(b) and a.is_same(b) { fail Clash.output }
+  ReportFile { destination, original, of_copy }
 }
 
 // Only beginning a save shows that the folder and the file may be written. It refuses every pipe
@@ -72,7 +71,11 @@ pub fn save(file: ReportFile, output: Path, text: Str) {
   as_cleanup(() => {
     // A checkpoint may have been moved here since `check`, or the disk may ignore the case of the
     // copy's name.
-    refuse_checkpoints(destination.metadata(), file.original, output)
+    (copied, existing) = (file.of_copy?.metadata(), destination.metadata())
+    refuse_checkpoints(existing, file.original, output)
+
+    // The output's path may no longer lead to the copy.
+    if are_one_file(existing, copied) { fail Clash.output }
     destination.save(text)
   })
 }
@@ -86,13 +89,4 @@ fn refuse_checkpoints(existing: Metadata?, original: Metadata?, output: Path) {
 
 fn are_one_file(first: Metadata?, second: Metadata?) -> Bool {
   first is some(a) and second is some(b) and a.is_same_file(b)
-}
-
-// Whether saves at both paths would create the same file. A save follows a link that leads nowhere
-// yet, which `is_within` doesn't.
-fn have_one_destination(first: Path, second: Path) -> Bool {
-  if_reachable(() => {
-    (a, b) = (file_details.resolve_link(first), file_details.resolve_link(second))
-    some(io.is_within(a, b) and io.is_within(b, a))
-  }) else false
 }

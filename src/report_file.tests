@@ -78,3 +78,12 @@ test "a disk that ignores case doesn't lose the copy" {
   expect save(file, "new", "report") fails Clash.output
   expect io.read_text("new") == "copy"
 }
+
+test "a disk that ignores case doesn't lose the copy when its folder is moved" {
+  Fs.ignores_case = true
+  file = check("docs/NEW", "in", "docs/new")
+  io.save("docs/new", "copy")
+  io.rename("docs", "old")
+  expect save(file, "docs/new", "report") fails Clash.output
+  expect io.read_text("old/new") == "copy"
+}

@@ -40,6 +40,10 @@ def run(*arguments, exit_code=0, first=None, stdin=None):
     return done
 
 
+def shell(command):
+    subprocess.run(command, shell=True, check=True)
+
+
 def convert(source, target, to):
     """Returns the tensor's element count, its five counts and its largest error."""
     *counts, error = run(source, target, "--to", to).stdout.splitlines()[1].split()[3:]
@@ -278,17 +282,23 @@ def test_a_write_is_not_hidden_by_a_change_of_name():
 
 
 def test_a_report_stays_with_its_folder():
-    for folder in ["v1", "v2"]:
-        os.mkdir(folder)
-        write(f"{folder}/cost", b"earlier")
-    os.symlink("v1", "current")
-    with stopped_run("v1", "current/out", "--report", "current/cost") as process:
-        os.remove("current")
-        os.symlink("v2", "current")
-    assert process.returncode == 0
-    assert os.listdir("v2") == ["cost"] and read("v2/cost") == b"earlier"
-    assert sorted(os.listdir("v1")) == ["cost", "out"] and read("v1/cost").startswith(b"tensor")
-    os.remove("v1/out")
+    for report, diversion, folder, exit_code in [
+        ("current/cost", "ln -sfn v2 current", "v1", 0),
+        ("to-cost", "ln -sf v2/cost to-cost", "v1", 0),
+        ("v1/cost", "mv v1 old && cp -r v2 v1", "old", 0),
+        ("v3/cost", "rmdir v3 && cp -r v2 v3", None, 3),
+    ]:
+        shell("rm -rf v1 v2 v3 old && mkdir v1 v2 v3 && echo earlier | tee v1/cost > v2/cost")
+        shell("ln -sfn v1 current && ln -sf v1/cost to-cost")
+        with stopped_run("v1", "current/out", "--report", report) as process:
+            shell(diversion)
+        assert process.returncode == exit_code, (report, process.stderr.read())
+        assert os.listdir(os.path.dirname(os.path.realpath(report))) == ["cost"], report
+        assert read(report) == read("v2/cost") == b"earlier\n", report
+        if folder:
+            assert sorted(os.listdir(folder)) == ["cost", "out"], report
+            assert read(f"{folder}/cost").startswith(b"tensor"), report
+    shell("rm -r v1")
 
 
 ME, COLLEAGUE = os.geteuid(), 12345
