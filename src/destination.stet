@@ -90,6 +90,7 @@ pub fn Destination.save(self, data: [u8]) {
     sync_names(@folder) catch :invalid | :denied { sync(draft) }
   } catch reason {
     _ = Disk.unlink(draft)  // This leaves it alone once it's been published.
+    close_after_failure(draft)
     fail io.error(@path, reason)
   }
 }
@@ -106,10 +107,16 @@ fn sync(file: OpenFile) {
 
 fn sync_names(folder: OpenFile) {
   match FileControl.reopen(folder) {
-    :ok(readable) => sync(readable)
+    :ok(readable) => sync(readable) catch reason {
+      close_after_failure(readable)
+      fail reason
+    }
     :failed(reason) => fail reason
   }
 }
+
+// Just dropping a file whose sync has failed would print a second message about that.
+fn close_after_failure(file: OpenFile) { _ = Disk.close(file) }
 
 fn publish(draft: OpenFile) {
   match Disk.publish(draft, even_if_canceled: false, stays_open: true) {

@@ -22,3 +22,18 @@ test "a sticky folder protects a file from all but its owner, the folder's owner
 
   expect io.read_text("team/cost") == "earlier"
 }
+
+test "a disk that can't sync a folder still saves" {
+  Fs.can_sync_folders = false
+  Destination.of("cost").save("report")
+  expect io.read_text("cost") == "report" and io.list_names(".") == ["cost"]
+}
+
+test "a save keeps the file's mode, and survives a power cut" {
+  io.save("cost", "earlier")
+  file_details.chmod("cost", 0o640)
+  Destination.of("cost").save("report")
+  Disk.restart(each(0..10))
+  expect io.read_text("cost") == "report"
+  expect file_details.metadata("cost", follow: false)?.mode == 0o640
+}
