@@ -1189,3 +1189,23 @@ test "a good report changes no message, whatever the output" (steps: List<Step>)
     }
   })
 }
+
+test "switching the output's folder at any moment can't aim the copy at the original"
+    with scenarios {
+  with_input([], () => {
+    write_file("v1/w", "earlier")
+    write_file("v2/w", one_tensor())
+    for operation in 1..200 {
+      point_links_at("v1")
+      (_, switched) = sim.pause_at_file_operation(
+        operation,
+        1m,
+        () => run_command("v2/w latest/w --to f16"),
+        _ => point_links_at("v2"),
+      )
+
+      expect read_file_bytes("v2/w") == one_tensor()
+      if switched is none { break }
+    }
+  })
+}
