@@ -23,6 +23,8 @@ import ./written { Written }
 // A tensor is over a limit in every type that it may have.
 pub data NothingFits { report: Report }
 
+pub data OutputIsInput {}
+
 // Saves a copy in which each tensor has the first of its candidates that meets the limits, and
 // returns what that cost. `started` is the input's stamp from when the run began. If it fails,
 // whatever was at `output` is left as it was.
@@ -84,18 +86,20 @@ pub fn convert(
 
   // The library refuses these too, but only says that they're invalid.
   file = io.open(input)
-  kind = file.stat().kind
-  if kind is not :file {
-    fail file.error(if kind is :folder { :is_folder } else { :not_file })
+  original = file.stat()
+  if original.kind is not :file {
+    fail file.error(if original.kind is :folder { :is_folder } else { :not_file })
   }
 
   replaced = io.stat(output)?.kind
   if replaced is some(:folder) { fail io.error(output, :is_folder) }
-
   if replaced is some(:file) { Destination.of(output).fail_if_protected() }
 
   var report = Report { rows: [], trials: [], input_size: 0, copy_size: none }
   save_unless_changed(output, file, started, add => {
+    // The save now keeps to its folder. Until it began, the path could still be led to the input.
+    if io.stat(output) is some(found) and found.is_same_file(original) { fail OutputIsInput {} }
+
     var written = Written()
     report = write_copy(file, choose, limits, edit written, add)
     if report.copy_size is none { fail NothingFits { report } }

@@ -133,9 +133,7 @@ fn run(options: Options) -> u8 {
   started = stamp.of(input)
   unfinished.refuse_as_input(input)
   unfinished.refuse_as_output(output)
-  if io.is_same_file(input, output) {
-    return complain(exit_trouble, "the copy would replace the original")
-  }
+  if io.is_same_file(input, output) { fail checkpoint.OutputIsInput {} }
 
   var checked: ReportFile? = none
   if options.report is some(file) {
@@ -185,6 +183,7 @@ fn run_or_complain(options: Options) -> u8 {
     match e {
       layout.Damage(damage) => complain(exit_refused, "{options.input.text()}: {damage}")
       header.Refusal(refusal) => complain(exit_refused, "{options.input.text()}: {refusal}")
+      checkpoint.OutputIsInput(_) => complain(exit_trouble, "the copy would replace the original")
       UnsafeName(name) => complain(exit_trouble, name.message())
       io.Error(error) => complain(exit_trouble, error.unquoted())
     }
