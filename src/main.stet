@@ -108,6 +108,12 @@ fn run(options: Options) -> u8 {
   claim before report_file.check(_, _, _) { are_names_safe(options) }
   claim before checkpoint.convert(_, _, _, _, _) { are_names_safe(options) }
 
+  // The input is watched from before anything is written.
+  claim before stamp.of(_) { report_file.check never called }
+  claim before checkpoint.convert(original, _, _, _, since) {
+    last stamp.of(watched) returned taken and watched == original and taken == since
+  }
+
   claim before report_file.check(path, input, output) {
     options.report is some(file)
       and path == file.path()

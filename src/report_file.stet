@@ -26,6 +26,21 @@ pub fn check(path: Path, input: Path, output: Path) -> ReportFile {
     any Destination.of(given) returned opened { given == path and identical(opened, found) }
   }
 
+  // Only something that isn't a file is left with nowhere to save.
+  claim if succeeds and result.destination is none {
+    any file_details.metadata(given, _) returned found {
+      given == path and found is some(device) and device.kind is not :file
+    }
+  }
+
+  claim if succeeds {
+    any file_details.metadata(given, _) returned found {
+      given == input and found == result.original
+    }
+  }
+
+  claim before io.save_with(_, _, _) { unfinished.refuse_as_output(path) returned _ }
+
   unfinished.refuse_as_output(path)
   (existing, original) =
     (file_details.metadata(path, follow: true), file_details.metadata(input, follow: true))
