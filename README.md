@@ -21,6 +21,15 @@ For the report alone, write to `/dev/null`. The exit code is 0 if the copy was s
 
 The data is streamed, so a large tensor takes no more memory than a small one. On one core, 4 GiB of `f32` became `f16` in 2.5 seconds, in a test with the input already cached.
 
+## Your files
+If the input's size, modification time or status change time moves during a run, for whatever reason, the input has changed. Nothing is saved, and the exit code is 2. So linking, renaming, removing or replacing the input fails the run. That rule can miss a write through a memory mapping, or one that was already under way when the run began.
+
+The copy and the report are each written under a hidden name, such as `.out.19f79b1921bbcfff.saving~`, and then renamed. A killed run may leave that file, and the next run with that output removes it. So if INPUT, OUTPUT or FILE has that kind of name, or is a symbolic link to one, the run exits with 2 before it touches any file. To rescue a leftover, rename it first.
+
+A new copy keeps the permissions that the earlier output had when the run began, so a `chmod` of the output during a run is undone.
+
+In a sticky folder, such as a team's with mode 3775, only a file's owner, the folder's owner or root may replace it. Anyone else who names it as OUTPUT or FILE gets exit code 2 before anything is converted.
+
 ## Saving the report
 `--report FILE` saves the report as well as printing it. FILE gets exactly the bytes that are printed, without warnings or other messages, and replaces any earlier one whole.
 
@@ -28,7 +37,9 @@ The data is streamed, so a large tensor takes no more memory than a small one. O
 
 FILE is saved whenever the copy is, even to `/dev/null`. If no copy is saved, because the checkpoint is refused, nothing fits, the input changes or you press Ctrl-C, FILE stays as it was.
 
-If FILE can't be created, or is the input or the output, the run exits with 2 before it converts anything. If the copy was saved but the report then can't be printed, or can't be saved, the other is still done. A message says which was lost, and the exit code is 3.
+FILE is saved in the folder that it led to when the run began, as the copy is, even if that folder is moved or a link to it is switched. If it can no longer be saved there, it's lost.
+
+If FILE can't be created or replaced, or is the input or the output, the run exits with 2 before it converts anything. If the copy was saved but the report then can't be printed, or can't be saved, the other is still done. A message says which was lost, and the exit code is 3.
 
 ## Limits and fallbacks
 `--limit WHAT=AMOUNT` says what cost you accept, and may be repeated. Every limit applies to each tensor separately, and a cost that equals the amount isn't over it.
@@ -97,6 +108,7 @@ Those proofs rely on the program's own comparison of a cost with a limit. Apart 
 
 With `--report`:
 - FILE is only replaced after the copy has been saved, and after a check has found that FILE isn't the input.
+- It's only saved in the folder that was opened when FILE was checked, before anything was converted. That this is the folder that FILE led to is only tested.
 - The text that's saved is the text that's printed, and it's made from this run's results.
 - Nothing is converted until FILE has been checked. That the check catches a bad FILE is only tested.
 - Once the copy is saved, the program tries both to save the report and to print it, unless a signal ends the run. The exit code is 3 if either fails, and otherwise 0.
@@ -107,6 +119,8 @@ For every input:
 - It's refused exactly if its header isn't in the format above, a tensor's shape and type disagree with its byte length, a tensor runs past the end of the data, or two tensors share a byte. This supposes that it doesn't change, and that no read or write fails.
 - No bytes can crash the decoding of the header or that check, short of running out of memory.
 - Apart from the report, its file and the messages, only the copy is written, and not until a check has found that it isn't the input.
+- No save is begun until the input's and the output's names have passed the check for an unfinished save's. That the check knows every such name is only tested.
+- A copy is only saved if a check, made after the input was last read and the copy was synced, finds the input's size and times as they were before anything was written. The comparison itself is only tested.
 
 The proofs start from the types and limits that the converter is given, and end with the copy's bytes and the report's numbers. Reading the command line, laying out the report and getting both files onto the disk whole are only tested. The proofs say nothing about a run that panics, and they assume that the library's claims are true.
 
@@ -121,7 +135,9 @@ For a programmer: the proofs about the copy and about what's refused are of `wri
 - Which list of types the options and patterns choose for a tensor, the report's text, the messages, and the exit codes other than those above.
 - That converting the data doesn't panic. It does if the copy's data would be over 64 PiB.
 - That a damaged header is refused without loading the weights behind it.
-- That the run fails and saves nothing if the input changes. That's checked on every run, by the file's size and its modification and status change times. A write that moves none of them goes unnoticed, as one through a memory mapping can, unless it changes what a tensor costs after its trial. The status change time is ignored if the input is removed or gets a hard link during the run, so putting the modification time back then hides a write too.
+- That the run fails and saves nothing if the input changes. That's checked on every run, by the rule under "Your files". A write that the rule misses is only noticed if it changes what a tensor costs after its trial.
+- That a colleague's file in a sticky folder is refused early. The script's tests of that need root, which gives up its rights for them, and aren't run as a second user.
+- That a bad output gets the same message with `--report` as without it.
 - That a kill, a power cut or a failing disk leaves the earlier output or the whole new one, and that an unfinished copy is removed.
 - That a pipe, a folder or a link to the input is refused as the output.
 - That a kill, a power cut or a failing disk leaves the earlier report or the whole new one, and that one Ctrl-C leaves both the new copy and the new report, or neither, if the disk finishes within 5 seconds.
