@@ -10,28 +10,10 @@ import ./model
 import ./paired
 import ./precision { Precision }
 import ./report { Row }
+import ./scenes/samples {
+  file_of, mask, one_tensor, packed, sample, singles, two_tensors, two_to_the, vector, weights,
+}
 import ./tally { Tally }
-
-fn vector(name: Str, precision: Precision, offset: Int, count: Int) -> Tensor {
-  Tensor {
-    name,
-    precision,
-    shape: [u64(count)],
-    offset: u64(offset),
-    byte_length: u64(count * precision.width),
-  }
-}
-
-fn file_of(tensors: [Tensor], data: [u8]) -> List<u8> { concat([layout.encode(tensors), data]) }
-
-// "weight" has an element of each category as a half float, and "norm" is a bfloat16 1 and a NaN.
-fn sample() -> List<u8> {
-  weight = [F32(1.0), 2049.0, -1e5, 1e-5, -1e-9].map(value => Int(value.bits()))
-  file_of(
-    [vector("weight", :f32, 0, 5), vector("norm", :bf16, 20, 2)],
-    model.data_of(:f32, weight) + model.data_of(:bf16, [0x3f80, 0xff81]),
-  )
-}
 
 fn with_input(input: [u8], scene: fn()) {
   scenarios.run(main, autostart: false, files: [("in", input)], scene)
@@ -296,7 +278,7 @@ fn change_input(change: Change, contents: [u8], keeps_time: Bool) {
 
 test "an input that changes during the run is never mixed with the new one" with scenarios {
   tensors = [vector("a", :f32, 0, 1), vector("b", :f32, 4, 1)]
-  (ones, twos) = (model.data_of(:f32, [0x3f80_0000; 2]), model.data_of(:f32, [0x4000_0000; 2]))
+  (ones, twos) = (singles([1.0, 1.0]), singles([2.0, 2.0]))
   halves = [vector("a", :f16, 0, 1), vector("b", :f16, 2, 1)]
   (change, keeps_time) = (each(Change.all), each(false, true))
 
@@ -343,28 +325,6 @@ test "an input that changes during the run is never mixed with the new one" with
 test "two runs with one output act as if one ran after the other" with scenarios {
   with_input(sample(), () => check_concurrent("in out --to f16", "in out --to bf16"))
 }
-
-fn singles(values: [F32]) -> List<u8> {
-  model.data_of(:f32, values.map(value => Int(value.bits())))
-}
-
-// Each tensor is a name, a type and its data.
-fn packed(parts: [(Str, Precision, List<u8>)]) -> List<u8> {
-  var tensors = List<Tensor>(), data = List<u8>()
-  for (name, precision, bytes) in parts {
-    tensors.push(vector(name, precision, data.size, bytes.size / precision.width))
-    data.extend(bytes)
-  }
-
-  file_of(tensors, data)
-}
-
-// As half floats, one of the weights is rounded, and the mask overflows.
-fn weights() -> List<u8> {
-  model.data_of(:f32, [0x3f00_0000, 0x3f00_2000, 0x3e4c_4c4c, 0x4000_0000])
-}
-
-fn mask() -> List<u8> { model.data_of(:f32, [0, 0x4e6e_6b28]) }
 
 fn nothing_saved(stdout: Str) -> CommandResult {
   message = "nothing was saved, since a tensor is over a limit in every type of its list"
@@ -444,7 +404,7 @@ test "a wrong limit is a mistake on the command line" with scenarios {
 }
 
 test "each tensor gets the first type that's over no limit" with scenarios {
-  tiny = model.data_of(:f32, [0x3000_0000, 0x3040_0000, 0x3800_0000, 0x3c00_0000])
+  tiny = singles([two_to_the(-31), 1.5 * two_to_the(-31), two_to_the(-15), two_to_the(-7)])
   with_input(packed([("w", :f32, weights()), ("m", :f32, mask()), ("v", :f32, tiny)]), () => {
     command = "in out --to f16,bf16,keep --limit overflowed=0 --limit flushed=1%"
     expect run_command(command) == CommandResult {
@@ -481,7 +441,7 @@ test "a tensor that fits no type shows its last, and the rest are still reported
 }
 
 test "a cost that equals the amount isn't over it" with scenarios {
-  a = model.data_of(:f32, [0x3000_0000, 0x3f00_0000, 0x3f00_0000, 0x3f00_0000])
+  a = singles([two_to_the(-31), 0.5, 0.5, 0.5])
   with_input(packed([("a", :f32, a), ("b", :f32, copy a[..12])]), () => {
     limits = "--limit flushed=1 --limit flushed=25% --limit flushed=33.333333%"
     expect run_command("in out --to f16,keep {limits}") == CommandResult {
@@ -658,11 +618,6 @@ test "a run that saves nothing doesn't disturb another with the same output" wit
   with_input(sample(), () => {
     check_concurrent("in out --to f16 --limit overflowed=0", "in out --to bf16")
   })
-}
-
-fn two_tensors() -> List<u8> {
-  w = model.data_of(:f32, [0x3f00_0000, 0x3e4c_4c4c, 0x4000_0000])
-  packed([("w", :f32, w), ("m", :f32, mask())])
 }
 
 // This has hidden files too. The simulated machine comes with a folder named data.
@@ -900,10 +855,6 @@ test "two runs with one report act as if one ran after the other" with scenarios
 // The hidden files in which `out` and `cost` are written.
 const unfinished_copy = ".out.19f79b1921bbcfff.saving~"
 const unfinished_report = ".cost.0bef0691197c9f78.saving~"
-
-fn one_tensor() -> List<u8> {
-  packed([("w", :f32, model.data_of(:f32, [0x3f00_0000, 0x3e4c_4c4c, 0x4000_0000]))])
-}
 
 test "a file with the name of an unfinished save is refused, and no file is touched"
     with scenarios {
