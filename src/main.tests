@@ -11,7 +11,8 @@ import ./paired
 import ./precision { Precision }
 import ./report { Row }
 import ./scenes/samples {
-  file_of, mask, one_tensor, packed, sample, singles, two_tensors, two_to_the, vector, weights,
+  file_of, inexact, mask, one_tensor, packed, sample, singles, two_tensors, two_to_the, vector,
+  weights,
 }
 import ./tally { Tally }
 
@@ -44,6 +45,59 @@ test "converts every tensor, and reports each category" with scenarios {
   })
 }
 
+test "a tie goes to the even value, and an unchanged one can be newly subnormal" with scenarios {
+  w = singles([0.5, 2049.0, 1e9, two_to_the(-15), two_to_the(-31)])
+  with_input(packed([("w", :f32, w), ("t", :f32, singles([2049.0, 2051.0]))]), () => {
+    expect run_command("in out --to f16") == CommandResult {
+      stdout: """
+        tensor  from  to   elements  exact  rounded  overflowed  subnormal  flushed  largest error
+        w       f32   f16         5      1        1           1          1        1       Infinity
+        t       f32   f16         2      0        2           0          0        0              1
+        total   -     -           7      1        3           1          1        1       Infinity
+
+        """,
+    }
+
+    expect read_file_bytes("out") == packed([
+      ("w", :f16, model.data_of(:f16, [0x3800, 0x6800, 0x7c00, 0x0200, 0])),
+      ("t", :f16, model.data_of(:f16, [0x6800, 0x6802])),  // 2048 and 2052
+    ])
+  })
+}
+
+// "h" has just over 1, the smallest subnormal, 61,408 and infinity. "b" has just over 0.5, and the
+// largest finite bfloat16.
+test "widening and then narrowing gives back the same file" with scenarios {
+  input = file_of(
+    [Tensor { ..vector("h", :f16, 0, 4), shape: [2, 2] }, vector("b", :bf16, 8, 2)],
+    model.data_of(:f16, [0x3c01, 1, 0x7b7f, 0x7c00]) + model.data_of(:bf16, [0x3f01, 0x7f7f]),
+  )
+
+  with_input(input, () => {
+    expect run_command("in wide --to f32") == CommandResult {
+      stdout: """
+        tensor  from  to   elements  exact  rounded  overflowed  subnormal  flushed  largest error
+        h       f16   f32         4      4        0           0          0        0              0
+        b       bf16  f32         2      2        0           0          0        0              0
+        total   -     -           6      6        0           0          0        0              0
+
+        """,
+    }
+
+    expect run_command("wide back --to f16 --set b=bf16") == CommandResult {
+      stdout: """
+        tensor  from  to    elements  exact  rounded  overflowed  subnormal  flushed  largest error
+        h       f32   f16          4      3        0           0          1        0              0
+        b       f32   bf16         2      2        0           0          0        0              0
+        total   -     -            6      5        0           0          1        0              0
+
+        """,
+    }
+
+    expect read_file_bytes("back") == input
+  })
+}
+
 test "converts by pattern, and copies the other tensors bit for bit" with scenarios {
   with_input(sample(), () => {
     result = run_command("in out --set w*=bf16 --set bias=f32")
@@ -61,6 +115,24 @@ test "a pattern overrides --to" with scenarios {
   with_input(sample(), () => {
     lines = run_command("in out --to f16 --set norm=f32").stdout.lines()
     expect lines[1].starts_with("weight  f32   f16") and lines[2].starts_with("norm    bf16  f32")
+  })
+}
+
+test "the first pattern that matches the whole name wins" with scenarios {
+  scalar = Tensor { ..vector("a12", :f32, 4, 1), shape: [] }
+  tensors = [vector("a1", :f32, 0, 1), scalar, vector("c", :f32, 8, 1)]
+  with_input(file_of(tensors, singles([inexact; 3])), () => {
+    expect run_command("in out --set a?=f16 --set a*=bf16 --set a1=f32") == CommandResult {
+      stdout: """
+        tensor  from  to    elements  exact  rounded  overflowed  subnormal  flushed   largest error
+        a1      f32   f16          1      0        1           0          0        0  0.000046908855
+        a12     f32   bf16         1      0        1           0          0        0   0.00029104948
+        c       f32   f32          1      1        0           0          0        0               0
+        total   -     -            3      1        2           0          0        0   0.00029104948
+
+        """,
+      stderr: "tensorconv: warning: --set a1=f32 applied to no tensor\n",
+    }
   })
 }
 
@@ -197,6 +269,24 @@ test "a refused checkpoint leaves the output as it was" with scenarios {
     write_file("out", "earlier")
     expect run_command("in out --to f16") == failure(1, "in: {message}")
     expect scenarios.read_file("out") == "earlier"
+  })
+}
+
+test "one shared byte or one missing element is refused, and no file is created" with scenarios {
+  (input, message) = each(
+    (
+      file_of([vector("a", :f32, 0, 2), vector("b", :f16, 7, 1)], [0; 9]),
+      "tensors 'a' and 'b' overlap",
+    ),
+    (
+      file_of([Tensor { ..vector("a", :f32, 0, 5), shape: [2, 3] }], [0; 24]),
+      "the shape and type of tensor 'a' disagree with its byte length",
+    ),
+  )
+
+  with_input(input, () => {
+    expect run_command("in out --to f16") == failure(1, "in: {message}")
+    expect file_names() == ["in"] and read_file_bytes("in") == input
   })
 }
 
@@ -370,6 +460,31 @@ test "a limit is on each tensor, and the input's size has its spare bytes" with 
   with_input(packed([("a", :f32, weights()), ("b", :f32, weights())]) + [0xee], () => {
     result = run_command("in out --to f16 --limit rounded=1")
     expect result.exit_code == 0 and result.stdout.ends_with("size: 133 bytes before, 116 after\n")
+  })
+}
+
+// The data is out of order and unaligned, and the empty tensor's offset is inside another tensor.
+test "the input's size has its gaps, and the copy has none" with scenarios {
+  input = file_of(
+    [vector("x", :f32, 7, 1), vector("e", :f32, 8, 0), vector("y", :f32, 1, 1)],
+    concat([".", singles([0.5]), "..", singles([2049.0]), "..."]),
+  )
+
+  with_input(input, () => {
+    expect run_command("in out --to f16 --limit overflowed=0") == CommandResult {
+      stdout: """
+        tensor  from  to   elements  exact  rounded  overflowed  subnormal  flushed  largest error
+        x       f32   f16         1      0        1           0          0        0              1
+        e       f32   f16         0      0        0           0          0        0              0
+        y       f32   f16         1      1        0           0          0        0              0
+        total   -     -           2      1        1           0          0        0              1
+        size: 156 bytes before, 146 after
+
+        """,
+    }
+
+    expect read_file_bytes("out")
+      == packed([("x", :f16, [0, 0x68]), ("e", :f16, []), ("y", :f16, [0, 0x38])])
   })
 }
 
@@ -716,6 +831,15 @@ test "a report that can't be saved stops the run, before a refusal or a trial" w
     expect run_command("in out --to f16 --report {file}{limit}")
       == failure(2, "the report can't be saved: {file}: {why}")
     expect file_names() == ["docs", "in"] and read_file_bytes("in") == input
+  })
+}
+
+test "a report never replaces the original" with scenarios {
+  input = packed([("w", :f32, singles([0.5]))])
+  with_input(input, () => {
+    expect run_command("in out --to f16 --report ./in")
+      == failure(2, "the report can't be saved: ./in: it would replace the original")
+    expect file_names() == ["in"] and read_file_bytes("in") == input
   })
 }
 
