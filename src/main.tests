@@ -14,6 +14,7 @@ import ./scenes/samples {
   file_of, inexact, mask, one_tensor, packed, sample, singles, two_tensors, two_to_the, vector,
   weights,
 }
+import ./scenes/sweep { for_each_operation }
 import ./tally { Tally }
 
 fn with_input(input: [u8], scene: fn()) {
@@ -366,50 +367,48 @@ fn change_input(change: Change, contents: [u8], keeps_time: Bool) {
   if keeps_time { file_details.set_times("in", modified, modified) }
 }
 
-test "an input that changes during the run is never mixed with the new one" with scenarios {
-  tensors = [vector("a", :f32, 0, 1), vector("b", :f32, 4, 1)]
-  (ones, twos) = (singles([1.0, 1.0]), singles([2.0, 2.0]))
-  halves = [vector("a", :f16, 0, 1), vector("b", :f16, 2, 1)]
-  (change, keeps_time) = (each(Change.all), each(false, true))
+// How a run ended, with its copy or with its exit code and messages.
+type Ending = saved(List<u8>) | failed(Int, Text)
 
-  // What each run did, in the order of the file operation before which its input changed.
-  var outcomes = List<Text>()
-  with_input([], () => {
-    for operation in 1..100 {
-      write_file("in", file_of(tensors, ones))
-      write_file("out", "earlier")
-      (result, changed) = sim.pause_at_file_operation(
-        operation,
-        1m,
-        () => run_command("in out --to f16"),
-        _ => {
-          scenarios.wait(1s)
-          change_input(change, file_of(tensors, twos), keeps_time)
-        },
-      )
+fn failed_as(result: CommandResult) -> Ending { :failed(result.exit_code, result.stderr) }
 
-      if changed is none { break }
-      output = read_file_bytes("out") else panic("the output exists")
-      if result.exit_code != 0 {
-        expect output == "earlier".bytes
-        outcomes.push(result.stderr)
-      } else if output == file_of(halves, model.data_of(:f16, [0x4000; 2])) {
-        outcomes.push("new")
-      } else {
-        expect output == file_of(halves, model.data_of(:f16, [0x3c00; 2]))
-        outcomes.push("old")
-      }
-    }
+fn change_noticed() -> Ending {
+  failed_as(failure(2, "in: it has changed since it was read"))
+}
+
+// Changes the input before each file operation in turn. Returns how the runs ended, in that order
+// and without neighboring repeats.
+fn endings_if_input_changes(options: Str, input: [u8], change: fn()) -> List<Ending> {
+  var endings = List<Ending>()
+  for_each_operation("in out {options}", sweep => {
+    write_file("in", input)
+    write_file("out", "earlier")
+    (result, changed) = sweep.run_disturbed(_ => {
+      scenarios.wait(1s)
+      change()
+    })
+
+    if changed is none { return }
+    output = read_file_bytes("out") else panic("the output exists")
+    expect (output == "earlier".bytes) == (result.exit_code != 0)
+    endings.push(if result.exit_code == 0 { :saved(output) } else { failed_as(result) })
   })
 
-  outcomes.dedup()
-  noticed = "tensorconv: in: it has changed since it was read\n"
-  expected: List<Text> = match change {
-    :rewritten | :replaced => ["new", noticed, "old"]
-    :cut_short => ["tensorconv: in: tensor 'b' runs past the end of the file\n", noticed, "old"]
-  }
+  endings.dedup()
+  endings
+}
 
-  expect outcomes == expected
+test "an input that changes during the run is never mixed with the new one" with scenarios {
+  ones = packed([("a", :f32, singles([1.0])), ("b", :f32, singles([1.0]))])
+  twos = packed([("a", :f32, singles([2.0])), ("b", :f32, singles([2.0]))])
+  of_ones = Ending.saved(packed([("a", :f16, [0, 0x3c]), ("b", :f16, [0, 0x3c])]))
+  of_twos = Ending.saved(packed([("a", :f16, [0, 0x40]), ("b", :f16, [0, 0x40])]))
+  refused = failed_as(failure(1, "in: tensor 'b' runs past the end of the file"))
+  (change, keeps_time) = (each(Change.all), each(false, true))
+  with_input([], () => {
+    expect endings_if_input_changes("--to f16", ones, () => change_input(change, twos, keeps_time))
+      == [if change is :cut_short { refused } else { of_twos }, change_noticed(), of_ones]
+  })
 }
 
 test "two runs with one output act as if one ran after the other" with scenarios {
@@ -667,44 +666,21 @@ test "limits give what naming the model's types would" (types: List<Precision>) 
   })
 }
 
-// Returns what each run printed as an error or else saved, in the order of the file operation
-// before which its input changed.
-fn outcomes_of_change(options: Str, input: [u8], change: fn()) -> List<List<u8>> {
-  var outcomes = List<List<u8>>()
-  for operation in 1..100 {
-    write_file("in", input)
-    write_file("out", "earlier")
-    (result, changed) = sim.pause_at_file_operation(
-      operation,
-      1m,
-      () => run_command("in out {options}"),
-      _ => {
-        scenarios.wait(1s)
-        change()
-      },
-    )
-
-    if changed is none { break }
-    output = read_file_bytes("out") else panic("the output exists")
-    expect (output == "earlier".bytes) == (result.exit_code != 0)
-    outcomes.push(
-      if result.exit_code == 0 { output } else { "exit {result.exit_code}".into_bytes() }
-    )
-  }
-
-  outcomes.dedup()
-  outcomes
-}
-
 test "a change is reported, whether or not anything fitted" with scenarios {
   (small, large) = (packed([("w", :f32, singles([1.0]))]), packed([("w", :f32, singles([1e9]))]))
   (options, saved) = ("--to f16 --limit overflowed=0", packed([("w", :f16, [0, 0x3c])]))
   keeps_time = each(false, true)
   with_input([], () => {
-    expect outcomes_of_change(options, small, () => change_input(:rewritten, large, keeps_time))
-      == ["exit 4".bytes, "exit 2".bytes, saved]
-    expect outcomes_of_change(options, large, () => change_input(:rewritten, small, keeps_time))
-      == [saved, "exit 2".bytes]
+    expect endings_if_input_changes(
+      options,
+      small,
+      () => change_input(:rewritten, large, keeps_time),
+    ) == [failed_as(nothing_saved("")), change_noticed(), :saved(saved)]
+    expect endings_if_input_changes(
+      options,
+      large,
+      () => change_input(:rewritten, small, keeps_time),
+    ) == [:saved(saved), change_noticed()]
   })
 }
 
@@ -713,12 +689,12 @@ test "a change that moves no time can't put a saved tensor over a limit" with sc
   input = packed([("w", :f32, singles([2049.0, 8192.0]))])
   changed = packed([("w", :f32, singles(each([4098.0, 8192.0], [2049.0, 1.0])))])
   with_input([], () => {
-    outcomes = outcomes_of_change("--to f16 --limit error=0.02%", input, () => {
+    endings = endings_if_input_changes("--to f16 --limit error=0.02%", input, () => {
       scenarios.main_host().edit_disk(disk => { disk.files["in"] = changed })
     })
 
     saved = packed([("w", :f16, model.data_of(:f16, [0x6800, 0x7000]))])
-    expect outcomes == ["exit 4".bytes, "exit 2".bytes, saved]
+    expect endings == [failed_as(nothing_saved("")), change_noticed(), :saved(saved)]
   })
 }
 
@@ -872,34 +848,28 @@ fn version_of(path: Str, new: [u8]) -> Text {
   "new"
 }
 
-// Disturbs a run before each of its file operations in turn. Returns how each ended, and which
-// copy and report it left, sorted and without repeats.
-fn outcomes_of(disturb: fn(scenarios.HostProcess)) -> List<Text> {
+// Disturbs a run before each of its file operations in turn. Returns each exit code with the copy
+// and the report that it left, sorted and without repeats.
+fn versions_left_by(disturb: fn(scenarios.HostProcess)) -> List<Text> {
   write_file("in", sample())
   stdout = run_command("in out --to f16").stdout
   new_copy = read_file_bytes("out") else panic("it was saved")
-  var outcomes = List<Text>()
-  for operation in 1..200 {
+  var versions = List<Text>()
+  for_each_operation(reporting, sweep => {
     write_file("in", sample())
     for path in ["out", "cost.txt"] { write_file(path, "earlier") }
-    process = start_command(reporting)
-    (exit_code, disturbed) = sim.pause_at_file_operation(
-      operation,
-      1m,
-      () => process.wait_for_exit(2m),
-      _ => disturb(process),
-    )
-    if disturbed is none { break }
+    (result, disturbed) = sweep.run_disturbed(disturb)
+    if disturbed is none { return }
     (out, cost) = (version_of("out", new_copy), version_of("cost.txt", stdout.bytes))
-    _ = outcomes.push_unique("exit {exit_code else panic("it ended")}: {out} copy, {cost} report")
-  }
+    _ = versions.push_unique("exit {result.exit_code}: {out} copy, {cost} report")
+  })
 
-  outcomes.sorted()
+  versions.sorted()
 }
 
 test "Ctrl-C at any moment leaves both new files or neither" with scenarios {
   with_input([], () => {
-    expect outcomes_of(process => process.signal(:int))
+    expect versions_left_by(process => process.signal(:int))
       == ["exit 130: earlier copy, earlier report", "exit 130: new copy, new report"]
     expect file_names() == ["cost.txt", "in", "out"]
   })
@@ -907,7 +877,7 @@ test "Ctrl-C at any moment leaves both new files or neither" with scenarios {
 
 test "a kill at any moment leaves no part of a report, and none without its copy" with scenarios {
   with_input([], () => {
-    expect outcomes_of(process => process.signal(:kill)) == [
+    expect versions_left_by(process => process.signal(:kill)) == [
       "exit 137: earlier copy, earlier report",
       "exit 137: new copy, earlier report",
       "exit 137: new copy, new report",
@@ -917,21 +887,21 @@ test "a kill at any moment leaves no part of a report, and none without its copy
 
 test "an input that changes leaves the report as it was" with scenarios {
   with_input([], () => {
-    outcomes = outcomes_of(_ => {
+    versions = versions_left_by(_ => {
       scenarios.wait(1s)
       change_input(:rewritten, sample(), false)
     })
 
-    expect outcomes == ["exit 0: new copy, new report", "exit 2: earlier copy, earlier report"]
+    expect versions == ["exit 0: new copy, new report", "exit 2: earlier copy, earlier report"]
   })
 }
 
 // A save fails with its new file in place if the last step, which syncs its folder, fails.
 test "the exit code says which save a failing disk stopped" with scenarios {
   with_input([], () => {
-    outcomes =
-      outcomes_of(_ => scenarios.main_host().edit_disk(disk => { disk.failing_calls = [0] }))
-    expect outcomes == [
+    versions =
+      versions_left_by(_ => scenarios.main_host().edit_disk(disk => { disk.failing_calls = [0] }))
+    expect versions == [
       "exit 0: new copy, new report",
       "exit 2: earlier copy, earlier report",
       "exit 2: new copy, earlier report",
@@ -1024,22 +994,13 @@ test "other names that begin with a dot work, and leftovers are cleared away" wi
 // Kills a run before each of its file operations, and returns the names that it may leave behind.
 fn names_left_by_kills(command: Str) -> List<Text> {
   var names = List<Text>()
-  for operation in 1..200 {
-    process = start_command(command)
-    (_, killed) = sim.pause_at_file_operation(
-      operation,
-      1m,
-      () => process.wait_for_exit(2m),
-      _ => process.signal(:kill),
-    )
-
+  for_each_operation(command, sweep => {
+    _ = sweep.run_disturbed(process => process.signal(:kill))
     for name in file_names().filter(name => name != "in") {
       _ = names.push_unique(name)
       io.remove("./{name}")
     }
-
-    if killed is none { break }
-  }
+  })
 
   names
 }
@@ -1097,7 +1058,7 @@ test "a write isn't hidden by putting the time back and linking or removing the 
   (input, halves) = (packed([("a", :f32, zeros), ("b", :f32, zeros)]), List.filled(2, u8(0)))
   is_removed = each(false, true)
   with_input([], () => {
-    outcomes = outcomes_of_change("--to f16", input, () => {
+    endings = endings_if_input_changes("--to f16", input, () => {
       change_input(:rewritten, packed([("a", :f32, twos), ("b", :f32, twos)]), true)
       if is_removed {
         io.remove("in")
@@ -1106,7 +1067,7 @@ test "a write isn't hidden by putting the time back and linking or removing the 
       }
     })
 
-    expect not outcomes.has(packed([("a", :f16, halves), ("b", :f16, [0, 0x40])]))
+    expect not endings.has(:saved(packed([("a", :f16, halves), ("b", :f16, [0, 0x40])])))
   })
 }
 
@@ -1136,29 +1097,27 @@ test "nothing is saved if anything touches the input" (first: Touch, more: List<
     command = "{reporting}{if Sim.below(2) == 0 { "" } else { " --limit overflowed=0" }}"
     expect run_command(command).exit_code == 0
     whole_copy = read_file_bytes("out")
-    for operation in 2..200 {
+    for_each_operation(command, first: 2, sweep => {
       for name in file_names() { io.remove("./{name}") }
       write_file("in", one_tensor())
       for name in ["out", "cost.txt"] { write_file(name, "earlier") }
       file = io.open_to_write("in")
       modified = file.stat().modified
-      (result, is_in_time) = sim.pause_at_file_operation(
-        operation,
-        1m,
-        () => run_command(command),
-        _ => {
-          scenarios.wait(1s)
-          for how in [first] + more.first_items(3) { touch(how, file, modified) }
-          file_names().all(name => read_file_bytes(name) != whole_copy)
-        },
-      )
+      (result, is_in_time) = sweep.run_disturbed(_ => {
+        scenarios.wait(1s)
+        for how in [first] + more.first_items(3) { touch(how, file, modified) }
+        file_names().all(name => read_file_bytes(name) != whole_copy)
+      })
 
-      if not (is_in_time else panic("the run ended before it wrote its copy")) { break }
+      if not (is_in_time else panic("the run ended before it wrote its copy")) {
+        return sweep.stop()
+      }
+
       expect result == failure(2, "in: it has changed since it was read")
         or (result == failure(2, "in: no such file or folder") and not io.exists("in"))
       expect scenarios.read_file("out") == "earlier"
         and scenarios.read_file("cost.txt") == "earlier"
-    }
+    })
   })
 }
 
@@ -1192,25 +1151,20 @@ test "a report is only ever saved in the folder that its path first led to" with
   with_input(one_tensor(), () => {
     stdout = run_command("in /dev/null --to f16").stdout
     var has_begun = false, exit_codes = List<Int>()
-    for operation in 1..200 {
+    for_each_operation("in out --to f16 --report {file}", sweep => {
       for folder in ["v1", "v2", "old"] { io.remove_tree("./{folder}") }
       write_file("v1/cost", "earlier")
       write_file("v2/cost", "another model's")
       point_links_at("v1")
       first_folder = io.Folder.open_to_read("v1")
-      (result, diverted) = sim.pause_at_file_operation(
-        operation,
-        1m,
-        () => run_command("in out --to f16 --report {file}"),
-        _ => {
-          is_due = has_begun or io.list_names("v1") != ["cost"]
-          if is_due { divert(diversion) }
-          is_due
-        },
-      )
+      (result, diverted) = sweep.run_disturbed(_ => {
+        is_due = has_begun or io.list_names("v1") != ["cost"]
+        if is_due { divert(diversion) }
+        is_due
+      })
 
-      has_begun = diverted else break
-      if not has_begun { continue }
+      has_begun = diverted else return
+      if not has_begun { return }
       _ = exit_codes.push_unique(result.exit_code)
       expect io.list_names("v2") == ["cost"] and io.read_text("v2/cost") == "another model's"
       if diversion is :folder_moved | :folder_remade {
@@ -1222,7 +1176,7 @@ test "a report is only ever saved in the folder that its path first led to" with
       } else if result.exit_code == 3 {
         expect result.stdout == stdout and result.stderr.contains("the report couldn't be saved")
       }
-    }
+    })
 
     expect has_begun and exit_codes.has(3) == (diversion is :folder_remade | :link_planted)
   })
@@ -1270,17 +1224,10 @@ test "switching the output's folder at any moment can't aim the copy at the orig
   with_input([], () => {
     write_file("v1/w", "earlier")
     write_file("v2/w", one_tensor())
-    for operation in 1..200 {
+    for_each_operation("v2/w latest/w --to f16", sweep => {
       point_links_at("v1")
-      (_, switched) = sim.pause_at_file_operation(
-        operation,
-        1m,
-        () => run_command("v2/w latest/w --to f16"),
-        _ => point_links_at("v2"),
-      )
-
+      _ = sweep.run_disturbed(_ => point_links_at("v2"))
       expect read_file_bytes("v2/w") == one_tensor()
-      if switched is none { break }
-    }
+    })
   })
 }
