@@ -353,18 +353,39 @@ test "a kill, a power cut or a failing disk never leaves half a copy" with scena
   })
 }
 
-// The ways in which another program can give the input new contents.
-type Change = rewritten | cut_short | replaced
+// What another program can do to the input once it has opened it.
+type Change = rewrite | grow | cut | put_time_back | chmod | link | rename | remove | replace
 
-fn change_input(change: Change, contents: [u8], keeps_time: Bool) {
-  modified = (io.stat("in") else panic("the input exists")).modified
-  match change {
-    :rewritten => write_file("in", contents)
-    :cut_short => write_file("in", contents[..contents.size - 1])
-    :replaced => io.save("in", contents)
+// Makes the changes in order, a second after whatever came before, so that they move the file's
+// times. `contents` are what a rewrite or a replacement puts there, and are as long as the input.
+fn change_input(changes: [Change], contents: [u8]) {
+  scenarios.wait(1s)
+  file = io.open_to_write("in")
+  modified = file.stat().modified
+  for i, change in changes {
+    is_named = io.exists("in")
+    match change {
+      :rewrite => file.write_at(0, contents)
+      :grow => file.add([0])
+      :cut => file.resize(file.size() - 1)
+      :put_time_back => {
+        file_details.set_metadata(file, modified: modified)
+        if is_named { file_details.set_times("in", modified, modified) }  // It may be a new file.
+      }
+      :chmod => file_details.set_metadata(file, mode: 0o600)
+      :link => if is_named {
+        file_details.make_hard_link("in", "./link {i} at {Clock.now()}")
+      }
+      :rename => if is_named { io.rename("in", "moved") }
+      :remove => io.remove("in")
+      :replace => io.save("in", contents)
+    }
   }
+}
 
-  if keeps_time { file_details.set_times("in", modified, modified) }
+// Tries the changes both as they are, and with the modification time put back after them.
+fn with_either_time(changes: [Change]) -> List<Change> {
+  changes + each<List<Change>>([], [:put_time_back])
 }
 
 // How a run ended, with its copy or with its exit code and messages.
@@ -383,11 +404,7 @@ fn endings_if_input_changes(options: Str, input: [u8], change: fn()) -> List<End
   for_each_operation("in out {options}", sweep => {
     write_file("in", input)
     write_file("out", "earlier")
-    (result, changed) = sweep.run_disturbed(_ => {
-      scenarios.wait(1s)
-      change()
-    })
-
+    (result, changed) = sweep.run_disturbed(_ => change())
     if changed is none { return }
     output = read_file_bytes("out") else panic("the output exists")
     expect (output == "earlier".bytes) == (result.exit_code != 0)
@@ -404,10 +421,10 @@ test "an input that changes during the run is never mixed with the new one" with
   of_ones = Ending.saved(packed([("a", :f16, [0, 0x3c]), ("b", :f16, [0, 0x3c])]))
   of_twos = Ending.saved(packed([("a", :f16, [0, 0x40]), ("b", :f16, [0, 0x40])]))
   refused = failed_as(failure(1, "in: tensor 'b' runs past the end of the file"))
-  (change, keeps_time) = (each(Change.all), each(false, true))
+  changes = with_either_time(each<List<Change>>([:rewrite], [:rewrite, :cut], [:replace]))
   with_input([], () => {
-    expect endings_if_input_changes("--to f16", ones, () => change_input(change, twos, keeps_time))
-      == [if change is :cut_short { refused } else { of_twos }, change_noticed(), of_ones]
+    expect endings_if_input_changes("--to f16", ones, () => change_input(changes, twos))
+      == [if changes.has(:cut) { refused } else { of_twos }, change_noticed(), of_ones]
   })
 }
 
@@ -669,18 +686,12 @@ test "limits give what naming the model's types would" (types: List<Precision>) 
 test "a change is reported, whether or not anything fitted" with scenarios {
   (small, large) = (packed([("w", :f32, singles([1.0]))]), packed([("w", :f32, singles([1e9]))]))
   (options, saved) = ("--to f16 --limit overflowed=0", packed([("w", :f16, [0, 0x3c])]))
-  keeps_time = each(false, true)
+  changes = with_either_time([:rewrite])
   with_input([], () => {
-    expect endings_if_input_changes(
-      options,
-      small,
-      () => change_input(:rewritten, large, keeps_time),
-    ) == [failed_as(nothing_saved("")), change_noticed(), :saved(saved)]
-    expect endings_if_input_changes(
-      options,
-      large,
-      () => change_input(:rewritten, small, keeps_time),
-    ) == [:saved(saved), change_noticed()]
+    expect endings_if_input_changes(options, small, () => change_input(changes, large))
+      == [failed_as(nothing_saved("")), change_noticed(), :saved(saved)]
+    expect endings_if_input_changes(options, large, () => change_input(changes, small))
+      == [:saved(saved), change_noticed()]
   })
 }
 
@@ -690,6 +701,7 @@ test "a change that moves no time can't put a saved tensor over a limit" with sc
   changed = packed([("w", :f32, singles(each([4098.0, 8192.0], [2049.0, 1.0])))])
   with_input([], () => {
     endings = endings_if_input_changes("--to f16 --limit error=0.02%", input, () => {
+      scenarios.wait(1s)
       scenarios.main_host().edit_disk(disk => { disk.files["in"] = changed })
     })
 
@@ -887,12 +899,8 @@ test "a kill at any moment leaves no part of a report, and none without its copy
 
 test "an input that changes leaves the report as it was" with scenarios {
   with_input([], () => {
-    versions = versions_left_by(_ => {
-      scenarios.wait(1s)
-      change_input(:rewritten, sample(), false)
-    })
-
-    expect versions == ["exit 0: new copy, new report", "exit 2: earlier copy, earlier report"]
+    expect versions_left_by(_ => change_input([:rewrite], sample()))
+      == ["exit 0: new copy, new report", "exit 2: earlier copy, earlier report"]
   })
 }
 
@@ -1054,45 +1062,26 @@ test "no run loses a file of mine, whatever it's called" (role: Role, alias: Ali
 
 test "a write isn't hidden by putting the time back and linking or removing the input"
     with scenarios {
-  (zeros, twos) = (singles([0.0]), singles([2.0]))
-  (input, halves) = (packed([("a", :f32, zeros), ("b", :f32, zeros)]), List.filled(2, u8(0)))
-  is_removed = each(false, true)
+  zeros = packed([("a", :f32, singles([0.0])), ("b", :f32, singles([0.0]))])
+  twos = packed([("a", :f32, singles([2.0])), ("b", :f32, singles([2.0]))])
+  mixed = packed([("a", :f16, [0, 0]), ("b", :f16, [0, 0x40])])
+  changes: List<Change> = [:rewrite, :put_time_back, each(Change.link, Change.remove)]
   with_input([], () => {
-    endings = endings_if_input_changes("--to f16", input, () => {
-      change_input(:rewritten, packed([("a", :f32, twos), ("b", :f32, twos)]), true)
-      if is_removed {
-        io.remove("in")
-      } else {
-        file_details.make_hard_link("in", "./{Clock.now()}")
-      }
-    })
-
-    expect not endings.has(:saved(packed([("a", :f16, halves), ("b", :f16, [0, 0x40])])))
+    endings = endings_if_input_changes("--to f16", zeros, () => change_input(changes, twos))
+    expect not endings.has(:saved(mixed))
   })
-}
-
-// What another program can do to a file that it has open, and that's called "in" to begin with.
-type Touch = write | grow | cut | put_time_back | chmod | link | rename | remove | replace
-
-fn touch(how: Touch, file: io.File, modified: system.FileTime) {
-  is_named = io.exists("in")
-  match how {
-    :write => file.write_at(file.size() - 1, [0x3f])
-    :grow => file.add([0])
-    :cut => file.resize(file.size() - 1)
-    :put_time_back => file_details.set_metadata(file, modified: modified)
-    :chmod => file_details.set_metadata(file, mode: 0o600)
-    :link => if is_named and not io.exists("backup") { file_details.make_hard_link("in", "backup") }
-    :rename => if is_named { io.rename("in", "moved") }
-    :remove => io.remove("in")
-    :replace => io.save("in", one_tensor())
-  }
 }
 
 // The change comes before each file operation in turn. It's too early before the first, since the
 // run hasn't begun, and it can only be too late once all of the copy has been written.
-test "nothing is saved if anything touches the input" (first: Touch, more: List<Touch>)
+test "nothing is saved if anything touches the input" (first: Change, more: List<Change>)
     with scenarios {
+  contents = if Sim.below(2) == 0 {
+    one_tensor()
+  } else {
+    packed([("w", :f32, singles([0.5, inexact, 0.5]))])
+  }
+
   with_input(one_tensor(), () => {
     command = "{reporting}{if Sim.below(2) == 0 { "" } else { " --limit overflowed=0" }}"
     expect run_command(command).exit_code == 0
@@ -1101,11 +1090,8 @@ test "nothing is saved if anything touches the input" (first: Touch, more: List<
       for name in file_names() { io.remove("./{name}") }
       write_file("in", one_tensor())
       for name in ["out", "cost.txt"] { write_file(name, "earlier") }
-      file = io.open_to_write("in")
-      modified = file.stat().modified
       (result, is_in_time) = sweep.run_disturbed(_ => {
-        scenarios.wait(1s)
-        for how in [first] + more.first_items(3) { touch(how, file, modified) }
+        change_input([first] + more.first_items(3), contents)
         file_names().all(name => read_file_bytes(name) != whole_copy)
       })
 
