@@ -8,7 +8,6 @@ import ./choice { Choice, Rule, Targets }
 import ./header
 import ./layout
 import ./limit { Limit }
-import ./report
 import ./report_file { ReportFile }
 import ./stamp
 import ./unfinished { UnsafeName }
