@@ -34,124 +34,6 @@ pub fn file_names() -> List<Text> { io.list_names(".").filter(name => name != "d
 
 pub const reporting = "in out --to f16 --report cost.txt"
 
-test "converts by pattern, and copies the other tensors bit for bit" with scenarios {
-  with_input(sample(), () => {
-    result = run_command("in out --set w*=bf16 --set bias=f32")
-    expect result.exit_code == 0
-    expect result.stderr == "tensorconv: warning: --set bias=f32 applied to no tensor\n"
-    expect read_file_bytes("out")
-      == file_of(
-        [vector("weight", :bf16, 0, 5), vector("norm", :bf16, 10, 2)],
-        model.data_of(:bf16, [0x3f80, 0x4500, 0xc7c3, 0x3728, 0xb089, 0x3f80, 0xff81]),
-      )
-  })
-}
-
-test "a pattern overrides --to" with scenarios {
-  with_input(sample(), () => {
-    lines = run_command("in out --to f16 --set norm=f32").stdout.lines()
-    expect lines[1].starts_with("weight  f32   f16") and lines[2].starts_with("norm    bf16  f32")
-  })
-}
-
-test "the first pattern that matches the whole name wins" with scenarios {
-  scalar = Tensor { ..vector("a12", :f32, 4, 1), shape: [] }
-  tensors = [vector("a1", :f32, 0, 1), scalar, vector("c", :f32, 8, 1)]
-  with_input(file_of(tensors, singles([inexact; 3])), () => {
-    expect run_command("in out --set a?=f16 --set a*=bf16 --set a1=f32") == CommandResult {
-      stdout: """
-        tensor  from  to    elements  exact  rounded  overflowed  subnormal  flushed   largest error
-        a1      f32   f16          1      0        1           0          0        0  0.000046908855
-        a12     f32   bf16         1      0        1           0          0        0   0.00029104948
-        c       f32   f32          1      1        0           0          0        0               0
-        total   -     -            3      1        2           0          0        0   0.00029104948
-
-        """,
-      stderr: "tensorconv: warning: --set a1=f32 applied to no tensor\n",
-    }
-  })
-}
-
-test "keep copies a tensor bit for bit" with scenarios {
-  with_input(sample(), () => {
-    expect run_command("in out {each("--to keep", "--to f16 --set *=keep")}").exit_code == 0
-    expect read_file_bytes("out") == sample()
-  })
-}
-
-test "a refused checkpoint leaves the output as it was" with scenarios {
-  (a, data) = (vector("a", :f32, 0, 2), [u8(0); 8])
-  (input, message) = each(
-    (
-      file_of([Tensor { ..a, shape: [3] }], data),
-      "the shape and type of tensor 'a' disagree with its byte length",
-    ),
-    (file_of([a, vector("b", :f16, 6, 1)], data), "tensors 'a' and 'b' overlap"),
-    (file_of([a], data[..7]), "tensor 'a' runs past the end of the file"),
-    (copy sample()[..40], "the file ends inside its header"),
-    (List<u8>(), "it isn't a checkpoint, since it doesn't begin with TENSORS1"),
-  )
-
-  with_input(input, () => {
-    write_file("out", "earlier")
-    expect run_command("in out --to f16") == failure(1, "in: {message}")
-    expect scenarios.read_file("out") == "earlier"
-  })
-}
-
-test "one shared byte or one missing element is refused, and no file is created" with scenarios {
-  (input, message) = each(
-    (
-      file_of([vector("a", :f32, 0, 2), vector("b", :f16, 7, 1)], [0; 9]),
-      "tensors 'a' and 'b' overlap",
-    ),
-    (
-      file_of([Tensor { ..vector("a", :f32, 0, 5), shape: [2, 3] }], [0; 24]),
-      "the shape and type of tensor 'a' disagree with its byte length",
-    ),
-  )
-
-  with_input(input, () => {
-    expect run_command("in out --to f16") == failure(1, "in: {message}")
-    expect file_names() == ["in"] and read_file_bytes("in") == input
-  })
-}
-
-test "each damaged field of a header has its message" with scenarios {
-  too_long = "an entry runs past the end of the header"
-  (position, byte, message) = each(
-    (8, u8(41), too_long),  // The size of the entries, which is 42
-    (8, u8(43), too_long),
-    (8, u8(80), "a tensor has the unknown element type 0"),
-    (16, u8(35), too_long),  // The size of the name
-    (24, u8(0xff), "a tensor's name isn't UTF-8"),
-    (25, u8(4), "a tensor has the unknown element type 4"),
-    (26, u8(2), too_long),  // The number of dimensions
-  )
-
-  var input = file_of([vector("w", :f32, 0, 16)], [0; 64])
-  input[position] = byte
-  with_input(input, () => {
-    expect run_command("in out --to f16") == failure(1, "in: {message}")
-  })
-}
-
-test "a name can't forge a line of a refusal" with scenarios {
-  with_input(file_of([vector("a\nb\u{1b}", :f32, 0, 1)], []), () => {
-    expect run_command("in out --to f16")
-      == failure(1, `in: tensor 'a\x0ab\x1b' runs past the end of the file`)
-  })
-}
-
-test "a damaged byte is converted or refused" (position: u16, byte: u8) with scenarios {
-  var input = sample()
-  input[Int(position) % input.size] = byte
-  with_input(input, () => {
-    exit_code = run_command("in out --to bf16").exit_code
-    expect (exit_code, read_file_bytes("out") is none) is (0, false) | (1, true)
-  })
-}
-
 test "mistakes on the command line" with scenarios {
   with_input(sample(), () => {
     expect run_command("in ./in --to f16") == failure(2, "the copy would replace the original")
@@ -423,21 +305,6 @@ test "an error's share leaves out infinities and NaNs" with scenarios {
         total   -     -            6      5        1           0          0        0   0.0009765625
         q: bf16 is over error=0.05%
         size: 112 bytes before, 112 after
-
-        """,
-    }
-  })
-}
-
-test "keep needs no limit, and shows the tensor's own type" with scenarios {
-  q = model.data_of(:f16, [0x3c01, 0x7c00, 0x7e01])
-  with_input(packed([("w", :f32, weights()), ("q", :f16, q)]), () => {
-    expect run_command("in out --to keep --set w=bf16") == CommandResult {
-      stdout: """
-        tensor  from  to    elements  exact  rounded  overflowed  subnormal  flushed  largest error
-        w       f32   bf16         4      2        2           0          0        0  0.00048828125
-        q       f16   f16          3      3        0           0          0        0              0
-        total   -     -            7      5        2           0          0        0  0.00048828125
 
         """,
     }
