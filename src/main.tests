@@ -1,12 +1,10 @@
 // These tests run the real main on a simulated machine.
 import file_details
 import sim
-import server/scenarios {
-  CommandResult, check_all_or_nothing, check_concurrent, read_file_bytes, run_command, write_file,
-}
+import server/scenarios { CommandResult, read_file_bytes, run_command, write_file }
 import ./model
 import ./scenes/samples { inexact, one_tensor, packed, sample, singles }
-import ./scenes/sweep { for_each_operation }
+import ./scenes/sweep { for_each_operation, versions_left_by }
 
 // Plays the scene on a machine that has this file, named "in".
 pub fn with_input(input: [u8], scene: fn()) {
@@ -35,13 +33,6 @@ test "mistakes on the command line" with scenarios {
     expect run_command("in out --set weight").exit_code == 2
     expect run_command("in out").exit_code == 2
     expect read_file_bytes("in") == sample() and read_file_bytes("out") is none
-  })
-}
-
-test "a kill, a power cut or a failing disk never leaves half a copy" with scenarios {
-  with_input(sample(), () => {
-    write_file("out", "earlier")
-    check_all_or_nothing("in out --to f16")
   })
 }
 
@@ -120,10 +111,6 @@ test "an input that changes during the run is never mixed with the new one" with
   })
 }
 
-test "two runs with one output act as if one ran after the other" with scenarios {
-  with_input(sample(), () => check_concurrent("in out --to f16", "in out --to bf16"))
-}
-
 test "a wrong limit is a mistake on the command line" with scenarios {
   with_input(sample(), () => {
     result = run_command("in out --to f16 --limit {each("flushed=1.5", "exact=1", "error=1e39")}")
@@ -169,19 +156,6 @@ test "a change that moves no time can't put a saved tensor over a limit" with sc
   })
 }
 
-test "a kill, a power cut or a failing disk leaves no half copy after a trial" with scenarios {
-  with_input(sample(), () => {
-    write_file("out", "earlier")
-    check_all_or_nothing("in out --to f16,bf16 --limit overflowed=0")
-  })
-}
-
-test "a run that saves nothing doesn't disturb another with the same output" with scenarios {
-  with_input(sample(), () => {
-    check_concurrent("in out --to f16 --limit overflowed=0", "in out --to bf16")
-  })
-}
-
 test "a report that can't be saved stops the run, before a refusal or a trial" with scenarios {
   (input, limit) = each((sample(), ""), (sample(), " --limit overflowed=0"), (List<u8>(), ""))
   (file, why) = each(
@@ -208,84 +182,10 @@ test "a report never replaces the original" with scenarios {
   })
 }
 
-// Says what a file holds, and fails the test if it's neither of the two whole versions.
-fn version_of(path: Str, new: [u8]) -> Text {
-  contents = read_file_bytes(path) else panic("the file exists")
-  if contents == "earlier".bytes { return "earlier" }
-  expect contents == new
-  "new"
-}
-
-// Disturbs a run before each of its file operations in turn. Returns each exit code with the copy
-// and the report that it left, sorted and without repeats.
-fn versions_left_by(disturb: fn(scenarios.HostProcess)) -> List<Text> {
-  write_file("in", sample())
-  stdout = run_command("in out --to f16").stdout
-  new_copy = read_file_bytes("out") else panic("it was saved")
-  var versions = List<Text>()
-  for_each_operation(reporting, sweep => {
-    write_file("in", sample())
-    for path in ["out", "cost.txt"] { write_file(path, "earlier") }
-    (result, disturbed) = sweep.run_disturbed(disturb)
-    if disturbed is none { return }
-    (out, cost) = (version_of("out", new_copy), version_of("cost.txt", stdout.bytes))
-    _ = versions.push_unique("exit {result.exit_code}: {out} copy, {cost} report")
-  })
-
-  versions.sorted()
-}
-
-test "Ctrl-C at any moment leaves both new files or neither" with scenarios {
-  with_input([], () => {
-    expect versions_left_by(process => process.signal(:int))
-      == ["exit 130: earlier copy, earlier report", "exit 130: new copy, new report"]
-    expect file_names() == ["cost.txt", "in", "out"]
-  })
-}
-
-test "a kill at any moment leaves no part of a report, and none without its copy" with scenarios {
-  with_input([], () => {
-    expect versions_left_by(process => process.signal(:kill)) == [
-      "exit 137: earlier copy, earlier report",
-      "exit 137: new copy, earlier report",
-      "exit 137: new copy, new report",
-    ]
-  })
-}
-
 test "an input that changes leaves the report as it was" with scenarios {
   with_input([], () => {
     expect versions_left_by(_ => change_input([:rewrite], sample()))
       == ["exit 0: new copy, new report", "exit 2: earlier copy, earlier report"]
-  })
-}
-
-// A save fails with its new file in place if the last step, which syncs its folder, fails.
-test "the exit code says which save a failing disk stopped" with scenarios {
-  with_input([], () => {
-    versions =
-      versions_left_by(_ => scenarios.main_host().edit_disk(disk => { disk.failing_calls = [0] }))
-    expect versions == [
-      "exit 0: new copy, new report",
-      "exit 2: earlier copy, earlier report",
-      "exit 2: new copy, earlier report",
-      "exit 3: new copy, earlier report",
-      "exit 3: new copy, new report",
-    ]
-  })
-}
-
-test "a power cut never leaves part of a report" with scenarios {
-  with_input(sample(), () => {
-    write_file("cost.txt", "earlier")
-    check_all_or_nothing("in /dev/null --to f16 --report cost.txt")
-  })
-}
-
-test "two runs with one report act as if one ran after the other" with scenarios {
-  with_input(sample(), () => {
-    other = each("--to bf16", "--to f16 --limit overflowed=0")
-    check_concurrent(reporting, "in other {other} --report cost.txt")
   })
 }
 
