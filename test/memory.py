@@ -4,6 +4,8 @@ import os
 import struct
 import subprocess
 
+import runner
+
 FILE_SIZE = 2 << 30  # The file is sparse, so it takes no room.
 MAX_MEMORY = 100 << 20
 
@@ -54,6 +56,5 @@ def test_trying_a_type_takes_little_memory():
     assert run("a trial", "--to", "f16,keep", "--limit", "error=1%") == 0
 
 
-test_trying_a_type_takes_little_memory()
-test_no_damaged_bit_takes_much_memory()
-test_a_damaged_size_of_the_entries_is_refused()
+if __name__ == "__main__":
+    runner.run_tests(__file__)

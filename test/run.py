@@ -12,6 +12,9 @@ import stat
 import struct
 import subprocess
 import time
+import unittest
+
+import runner
 
 F32, F16, BF16 = 1, 2, 3
 
@@ -220,7 +223,6 @@ def test_the_next_run_removes_what_a_kill_left():
     assert all(name.startswith(".") for name in interrupt_a_long_run(signal.SIGKILL))
     run("in", "new", "--to", "f16")
     assert set(os.listdir()) == names | {"new"}
-    os.remove("new")
 
 
 def test_a_leftover_is_refused_by_any_route():
@@ -242,7 +244,6 @@ def test_a_leftover_is_refused_by_any_route():
                 done = run(stream, "out", "--to", "f16", exit_code=exit_code, stdin=file)
             assert ("rename" in done.stderr) == (path == leftover), done
     assert read(leftover) == original and not os.path.exists("new")
-    os.remove(leftover)
 
 
 @contextlib.contextmanager
@@ -298,11 +299,15 @@ def test_a_report_stays_with_its_folder():
         if folder:
             assert sorted(os.listdir(folder)) == ["cost", "out"], report
             assert read(f"{folder}/cost").startswith(b"tensor"), report
-    shell("rm -r v1")
 
 
 ME, COLLEAGUE = os.geteuid(), 12345
 CAP_CHOWN, CAP_DAC_OVERRIDE, CAP_DAC_READ_SEARCH, CAP_FOWNER = range(4)
+
+
+def skip_unless_root():
+    if ME != 0 or os.uname().sysname != "Linux":
+        raise unittest.SkipTest("only root, on Linux, can make a colleague's files")
 
 
 def give_up_privileges():
@@ -322,6 +327,7 @@ def share(folder, mode, folder_owner, name, file_owner):
 
 
 def test_a_colleagues_report_stops_the_run():
+    skip_unless_root()
     write("in", header(F32, 1) + bytes(4))
     share("team", 0o3775, COLLEAGUE, "cost", COLLEAGUE)
     done = run("in", "team/out", "--to", "f16", "--report", "team/cost", exit_code=2, first=give_up_privileges)
@@ -330,6 +336,7 @@ def test_a_colleagues_report_stops_the_run():
 
 
 def test_a_file_is_refused_early_exactly_if_the_system_would_not_replace_it():
+    skip_unless_root()
     write("in", header(F32, 1) + bytes(4))
     write("damaged", b"")  # A run that got as far as converting this would exit with 1.
     os.symlink("shared/file", "to-shared")
@@ -353,7 +360,8 @@ def test_a_file_is_refused_early_exactly_if_the_system_would_not_replace_it():
         shutil.rmtree("shared")
 
 
-def test_a_large_tensor(count):
+def test_a_large_tensor():
+    count = int(os.environ.get("LARGE_COUNT", 100_000_001))  # slow/huge.sh sets this.
     # The file is sparse, so it takes no room. Only its last element isn't zero.
     with open("large", "wb") as file:
         file.write(header(BF16, count))
@@ -366,28 +374,7 @@ def test_a_large_tensor(count):
         "w: f16 is over error=100%",
         f"size: {size} bytes before, {size + 2 * count} after",
     ]
-    os.remove("large")
 
 
-test_half_floats_match_python()
-test_every_16_bit_value_survives_a_round_trip()
-test_a_link_to_the_original_is_not_overwritten()
-test_a_refusal_leaves_no_file_behind()
-test_each_kind_of_path_that_is_no_file_is_named()
-test_nothing_is_saved_whatever_becomes_of_the_report()
-test_a_pipe_is_refused()
-test_a_report_never_replaces_a_checkpoint()
-test_a_report_that_cannot_be_created_stops_the_run()
-test_a_report_is_saved_through_a_link()
-test_a_long_report_is_saved_before_anyone_reads_it()
-test_a_signal_leaves_no_file_behind()
-test_the_next_run_removes_what_a_kill_left()
-test_a_leftover_is_refused_by_any_route()
-test_a_write_is_not_hidden_by_a_change_of_name()
-test_a_report_stays_with_its_folder()
-if ME == 0 and os.uname().sysname == "Linux":
-    test_a_file_is_refused_early_exactly_if_the_system_would_not_replace_it()
-    test_a_colleagues_report_stops_the_run()
-else:
-    print("Skipped the tests of a colleague's files, which only root can make.")
-test_a_large_tensor(int(os.environ.get("LARGE_COUNT", 100_000_001)))
+if __name__ == "__main__":
+    runner.run_tests(__file__)
