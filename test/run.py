@@ -17,6 +17,8 @@ import unittest
 import runner
 
 F32, F16, BF16 = 1, 2, 3
+ME, COLLEAGUE = os.geteuid(), 12345
+CAP_CHOWN, CAP_DAC_OVERRIDE, CAP_DAC_READ_SEARCH, CAP_FOWNER = range(4)
 
 
 def header(code, count):
@@ -36,6 +38,13 @@ def read(path):
         return file.read()
 
 
+def write_input(value=0):
+    """Writes a checkpoint named "in" that has just this one f32, and returns its bytes."""
+    contents = header(F32, 1) + struct.pack("<f", value)
+    write("in", contents)
+    return contents
+
+
 def run(*arguments, exit_code=0, first=None, stdin=None):
     command = [os.environ["PROGRAM"], *arguments]
     done = subprocess.run(command, stdin=stdin, capture_output=True, text=True, preexec_fn=first)
@@ -52,6 +61,75 @@ def convert(source, target, to):
     *counts, error = run(source, target, "--to", to).stdout.splitlines()[1].split()[3:]
     (single,) = struct.unpack("f", struct.pack("f", float(error)))
     return [int(count) for count in counts] + [single]
+
+
+@contextlib.contextmanager
+def stopped_run(count, output, *options):
+    """Converts `count` zeros from "zeros", and stops the run once it has begun its copy.
+
+    When the block ends, the run goes on, and is waited for.
+    """
+    write("zeros", header(F32, count))
+    os.truncate("zeros", len(header(F32, count)) + 4 * count)  # It's sparse, so it takes no room.
+    time.sleep(0.02)  # A change within one tick of the disk's clock would move no time.
+    process = subprocess.Popen(
+        [os.environ["PROGRAM"], "zeros", output, "--to", "f16", *options],
+        stdout=subprocess.DEVNULL,
+        stderr=subprocess.PIPE,
+        text=True,
+        preexec_fn=stop_ignoring_signals,
+    )
+    folder, copy = os.path.split(output)
+    while True:
+        process.send_signal(signal.SIGSTOP)
+        assert os.WIFSTOPPED(os.waitpid(process.pid, os.WUNTRACED)[1])
+        if any(name.startswith(f".{copy}.") for name in os.listdir(folder or ".")):
+            break
+        process.send_signal(signal.SIGCONT)
+        time.sleep(0.0005)
+    try:
+        yield process
+    finally:
+        process.send_signal(signal.SIGCONT)
+        process.wait()
+
+
+def stop_ignoring_signals():
+    # A script that's run in the background or by nohup ignores these, and its children would too.
+    for number in [signal.SIGINT, signal.SIGHUP]:
+        signal.signal(number, signal.SIG_DFL)
+
+
+def interrupt_a_long_run(number, *options):
+    """Sends a signal to a run that's at work on its copy, and returns the files that it left."""
+    names = set(os.listdir()) | {"zeros"}
+    with stopped_run(1 << 32, "new", *options) as process:
+        process.send_signal(signal.SIGCONT)
+        time.sleep(0.1)
+        process.send_signal(number)
+    assert process.returncode == -number
+    return set(os.listdir()) - names
+
+
+def skip_unless_root():
+    if ME != 0 or os.uname().sysname != "Linux":
+        raise unittest.SkipTest("only root, on Linux, can make a colleague's files")
+
+
+def give_up_privileges():
+    """Makes root's next program keep to the permissions that any other user has to."""
+    for capability in [CAP_CHOWN, CAP_DAC_OVERRIDE, CAP_DAC_READ_SEARCH, CAP_FOWNER]:
+        pr_capbset_drop = 24
+        assert ctypes.CDLL(None).prctl(pr_capbset_drop, capability, 0, 0, 0) == 0
+
+
+def share(folder, mode, folder_owner, name, file_owner):
+    """Makes a folder and a file in it, which my group may write."""
+    os.mkdir(folder)
+    write(f"{folder}/{name}", b"earlier")
+    for path, owner, bits in [(f"{folder}/{name}", file_owner, 0o664), (folder, folder_owner, mode)]:
+        os.chown(path, owner, os.getegid())
+        os.chmod(path, bits)
 
 
 def test_half_floats_match_python():
@@ -83,8 +161,7 @@ def test_every_16_bit_value_survives_a_round_trip():
 
 
 def test_a_link_to_the_original_is_not_overwritten():
-    original = header(F32, 1) + struct.pack("<f", 0.1)
-    write("in", original)
+    original = write_input(0.1)
     os.symlink("in", "soft")
     os.link("in", "hard")
     for link in ["soft", "hard"]:
@@ -100,7 +177,7 @@ def test_a_refusal_leaves_no_file_behind():
 
 
 def test_nothing_is_saved_whatever_becomes_of_the_report():
-    write("in", header(F32, 1) + struct.pack("<f", 1e9))
+    write_input(1e9)
     names = sorted(os.listdir())
     reader, closed_pipe = os.pipe()
     os.close(reader)
@@ -113,7 +190,7 @@ def test_nothing_is_saved_whatever_becomes_of_the_report():
 
 
 def test_a_pipe_is_refused():
-    write("in", header(F32, 1) + bytes(4))
+    write_input()
     os.mkfifo("pipe")
     names = sorted(os.listdir())
     message = "tensorconv: pipe: it's a pipe, a socket or a device that can't be used here\n"
@@ -123,7 +200,7 @@ def test_a_pipe_is_refused():
 
 
 def test_each_kind_of_path_that_is_no_file_is_named():
-    write("in", header(F32, 1) + bytes(4))
+    write_input()
     os.mkdir("folder")
     for path, kind in [("folder", "a folder"), ("folder/", "a folder"), ("/dev/zero", "a device")]:
         for paths in [(path, "new"), ("in", path)]:
@@ -132,8 +209,7 @@ def test_each_kind_of_path_that_is_no_file_is_named():
 
 
 def test_a_report_never_replaces_a_checkpoint():
-    original = header(F32, 1) + struct.pack("<f", 0.1)
-    write("in", original)
+    original = write_input(0.1)
     os.mkdir("links")
     os.symlink("../in", "links/soft")
     os.link("in", "links/hard")
@@ -151,7 +227,7 @@ def test_a_report_never_replaces_a_checkpoint():
 
 
 def test_a_report_that_cannot_be_created_stops_the_run():
-    write("in", header(F32, 1) + bytes(4))
+    write_input()
     os.mkdir("reports")
     os.mkfifo("reports/pipe")
     os.symlink("loop", "reports/loop")
@@ -166,7 +242,7 @@ def test_a_report_that_cannot_be_created_stops_the_run():
 
 
 def test_a_report_is_saved_through_a_link():
-    write("in", header(F32, 1) + bytes(4))
+    write_input()
     os.mkdir("published")
     os.symlink("published/cost", "latest")
     for to in ["f16", "bf16"]:
@@ -184,32 +260,6 @@ def test_a_long_report_is_saved_before_anyone_reads_it():
     assert process.returncode == 0
 
 
-def interrupt_a_long_run(number, *options):
-    """Sends a signal to a run that has begun its copy, and returns the files that it left."""
-    count = 1 << 32
-    write("long", header(F32, count))
-    os.truncate("long", len(header(F32, count)) + 4 * count)
-    names = set(os.listdir())
-    process = subprocess.Popen(
-        [os.environ["PROGRAM"], "long", "new", "--to", "f16", *options],
-        preexec_fn=stop_ignoring_signals,
-    )
-    while set(os.listdir()) == names and process.poll() is None:
-        time.sleep(0.01)
-    time.sleep(0.1)
-    process.send_signal(number)
-    assert process.wait() == -number
-    left = set(os.listdir()) - names
-    os.remove("long")
-    return left
-
-
-def stop_ignoring_signals():
-    # A script that's run in the background or by nohup ignores these, and its children would too.
-    for number in [signal.SIGINT, signal.SIGHUP]:
-        signal.signal(number, signal.SIG_DFL)
-
-
 def test_a_signal_leaves_no_file_behind():
     for number in [signal.SIGINT, signal.SIGTERM, signal.SIGHUP]:
         assert interrupt_a_long_run(number) == set(), number
@@ -218,16 +268,14 @@ def test_a_signal_leaves_no_file_behind():
 
 
 def test_the_next_run_removes_what_a_kill_left():
-    write("in", header(F32, 1) + bytes(4))
-    names = set(os.listdir())
+    write_input()
     assert all(name.startswith(".") for name in interrupt_a_long_run(signal.SIGKILL))
     run("in", "new", "--to", "f16")
-    assert set(os.listdir()) == names | {"new"}
+    assert sorted(os.listdir()) == ["in", "new", "zeros"]
 
 
 def test_a_leftover_is_refused_by_any_route():
-    original = header(F32, 1) + bytes(4)
-    write("in", original)
+    original = write_input()
     (leftover,) = interrupt_a_long_run(signal.SIGKILL)
     write(leftover, original)
     os.mkdir("routes")
@@ -246,32 +294,10 @@ def test_a_leftover_is_refused_by_any_route():
     assert read(leftover) == original and not os.path.exists("new")
 
 
-@contextlib.contextmanager
-def stopped_run(folder, *arguments):
-    """Converts 2^26 zeros from "zeros", and stops the run once it has begun its copy in `folder`."""
-    write("zeros", header(F32, 1 << 26))
-    os.truncate("zeros", len(header(F32, 1 << 26)) + (4 << 26))
-    time.sleep(0.02)  # A change within one tick of the disk's clock would move no time.
-    command = [os.environ["PROGRAM"], "zeros", *arguments, "--to", "f16"]
-    process = subprocess.Popen(command, stdout=subprocess.DEVNULL, stderr=subprocess.PIPE, text=True)
-    while True:
-        process.send_signal(signal.SIGSTOP)
-        assert os.WIFSTOPPED(os.waitpid(process.pid, os.WUNTRACED)[1])
-        if any(name.startswith(".out.") for name in os.listdir(folder)):
-            break
-        process.send_signal(signal.SIGCONT)
-        time.sleep(0.0005)
-    try:
-        yield process
-    finally:
-        process.send_signal(signal.SIGCONT)
-        process.wait()
-
-
 def test_a_write_is_not_hidden_by_a_change_of_name():
     os.mkdir("mixed")
     for change_name in [lambda: os.link("zeros", "backup"), lambda: os.remove("zeros")]:
-        with stopped_run("mixed", "mixed/out", "--report", "mixed/cost") as process:
+        with stopped_run(1 << 26, "mixed/out", "--report", "mixed/cost") as process:
             earlier = os.stat("zeros")
             with open("zeros", "r+b") as file:
                 for at in [len(header(F32, 0)), earlier.st_size - 4]:
@@ -291,7 +317,7 @@ def test_a_report_stays_with_its_folder():
     ]:
         shell("rm -rf v1 v2 v3 old && mkdir v1 v2 v3 && echo earlier | tee v1/cost > v2/cost")
         shell("ln -sfn v1 current && ln -sf v1/cost to-cost")
-        with stopped_run("v1", "current/out", "--report", report) as process:
+        with stopped_run(1 << 26, "current/out", "--report", report) as process:
             shell(diversion)
         assert process.returncode == exit_code, (report, process.stderr.read())
         assert os.listdir(os.path.dirname(os.path.realpath(report))) == ["cost"], report
@@ -301,34 +327,9 @@ def test_a_report_stays_with_its_folder():
             assert read(f"{folder}/cost").startswith(b"tensor"), report
 
 
-ME, COLLEAGUE = os.geteuid(), 12345
-CAP_CHOWN, CAP_DAC_OVERRIDE, CAP_DAC_READ_SEARCH, CAP_FOWNER = range(4)
-
-
-def skip_unless_root():
-    if ME != 0 or os.uname().sysname != "Linux":
-        raise unittest.SkipTest("only root, on Linux, can make a colleague's files")
-
-
-def give_up_privileges():
-    """Makes root's next program keep to the permissions that any other user has to."""
-    for capability in [CAP_CHOWN, CAP_DAC_OVERRIDE, CAP_DAC_READ_SEARCH, CAP_FOWNER]:
-        pr_capbset_drop = 24
-        assert ctypes.CDLL(None).prctl(pr_capbset_drop, capability, 0, 0, 0) == 0
-
-
-def share(folder, mode, folder_owner, name, file_owner):
-    """Makes a folder and a file in it, which my group may write."""
-    os.mkdir(folder)
-    write(f"{folder}/{name}", b"earlier")
-    for path, owner, bits in [(f"{folder}/{name}", file_owner, 0o664), (folder, folder_owner, mode)]:
-        os.chown(path, owner, os.getegid())
-        os.chmod(path, bits)
-
-
 def test_a_colleagues_report_stops_the_run():
     skip_unless_root()
-    write("in", header(F32, 1) + bytes(4))
+    write_input()
     share("team", 0o3775, COLLEAGUE, "cost", COLLEAGUE)
     done = run("in", "team/out", "--to", "f16", "--report", "team/cost", exit_code=2, first=give_up_privileges)
     assert done.stderr == "tensorconv: the report can't be saved: team/cost: access is denied\n"
@@ -337,7 +338,7 @@ def test_a_colleagues_report_stops_the_run():
 
 def test_a_file_is_refused_early_exactly_if_the_system_would_not_replace_it():
     skip_unless_root()
-    write("in", header(F32, 1) + bytes(4))
+    write_input()
     write("damaged", b"")  # A run that got as far as converting this would exit with 1.
     os.symlink("shared/file", "to-shared")
     owners = [ME, COLLEAGUE]
