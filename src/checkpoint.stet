@@ -5,8 +5,8 @@ import ./choice { Candidates }
 import ./destination { Destination }
 import ./elements
 import ./faithful {
-  are_trials, data_of, end_of, has_its_magnitude, is_checkpoint, is_copied, is_faithful, is_packed,
-  is_row_true, is_search, is_trial, is_tried, is_within,
+  are_trials, data_of, end_of, is_checkpoint, is_copied, is_faithful, is_packed, is_row_true,
+  is_search, is_trial, is_tried, is_within,
 }
 import ./format { entries_bytes, entry_bytes, header_bytes }
 import ./header { Header, Tensor }

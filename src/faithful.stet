@@ -113,7 +113,7 @@ pub spec fn is_trial(row: Row, original: Tensor, input: [u8], limits: [Limit]) -
     }
 }
 
-pub spec fn has_its_magnitude(row: Row, input: [u8], count: Int, limits: [Limit]) -> Bool {
+spec fn has_its_magnitude(row: Row, input: [u8], count: Int, limits: [Limit]) -> Bool {
   if row.from != row.to and any limit in limits { limit.bound is :share_of_magnitude(_) } {
     is_largest(row.magnitude, row.from, input, count)
   } else {

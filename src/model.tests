@@ -141,7 +141,7 @@ pub fn Limit.typed(self) -> Text {
   if @what == "error" { "error={F64(1.0).ldexp(@amount)}" } else { "{@what}={@amount}" }
 }
 
-pub fn Limit.is_passed(self, from: Precision, to: Precision, elements: [Int]) -> Bool {
+pub fn Limit.is_exceeded(self, from: Precision, to: Precision, elements: [Int]) -> Bool {
   (_, tally) = converted(from, to, elements)
   if @what == "error" {
     error = F64(tally.largest_error)

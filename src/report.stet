@@ -31,7 +31,7 @@ fn Row.shown_name(self) -> Text {
 }
 
 pub fn Report.format(self, limits: [Limit]) -> Text {
-  var output = format(@rows)
+  var output = format_table(@rows)
   if limits.is_empty() { return output }
 
   for tried in @trials {
@@ -52,7 +52,7 @@ pub fn Report.format(self, limits: [Limit]) -> Text {
 }
 
 // Returns a line for each tensor, between the headings and a line of totals.
-pub fn format(rows: [Row]) -> Text {
+pub fn format_table(rows: [Row]) -> Text {
   headings: List<Text> = ["tensor", "from", "to", "elements"]
   var lines: List<List<Text>> = [
     headings + Category.all.map(category => "{category.name}") + ["largest error"],

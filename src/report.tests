@@ -6,7 +6,7 @@ test "each count is under its heading, and the totals come last" {
     Row { name: "head", from: :bf16, to: :f16, tally: second },
   ]
 
-  expect format(rows) == """
+  expect format_table(rows) == """
     tensor     from  to   elements  exact  rounded  overflowed  subnormal  flushed  largest error
     embedding  f32   f16        12      1        2           0          4        5         2.5e-9
     head       bf16  f16        13     10        0           3          0        0       Infinity
@@ -19,14 +19,14 @@ test "the total has the largest error of any tensor" {
   var rows = List.filled(3, Row { name: "w", from: :f32, to: :f16, tally: Tally { rounded: 1 } })
   for edit row in rows { row.tally.largest_error = 0.25 }
   rows[each(0..3)].tally.largest_error = 2.0
-  expect format(rows).lines()[4].words().list().join(" ") == "total - - 3 0 3 0 0 0 2"
+  expect format_table(rows).lines()[4].words().list().join(" ") == "total - - 3 0 3 0 0 0 2"
 }
 
 test "a name can't forge a line of the report" {
   row = row_named("a\ntotal\u{1b}[2K " + "x".repeat(each(0, max_aligned_name)))
-  expect format([row]).lines().size == 3
-  expect not format([row]).has(0x1b)
-  expect format([row]).lines()[1].starts_with("a\u{fffd}total\u{fffd}[2K ")
+  expect format_table([row]).lines().size == 3
+  expect not format_table([row]).has(0x1b)
+  expect format_table([row]).lines()[1].starts_with("a\u{fffd}total\u{fffd}[2K ")
 }
 
 fn row_named(name: Str) -> Row {
@@ -35,14 +35,14 @@ fn row_named(name: Str) -> Row {
 
 test "one very long name doesn't make every line as long" {
   rows = [row_named("x".repeat(100_000))] + List.filled(100, row_named("w"))
-  expect format(rows).size < 200_000
+  expect format_table(rows).size < 200_000
 }
 
 // Each name is one character many times over. An escape is shown as U+FFFD, which has 3 bytes.
 test "each tensor has a whole line, which no other name makes long" (sizes: List<u16>) {
   (letter, shown) = each(("x", "x"), ("重", "重"), ("\u{1b}", "\u{fffd}"))
   counts = sizes.first_items(5).map(size => Int(size) % 2000)
-  lines = format(counts.map(count => row_named(letter.repeat(count)))).lines()
+  lines = format_table(counts.map(count => row_named(letter.repeat(count)))).lines()
   expect lines.size == counts.size + 2
   for i, count in counts {
     rest = lines[i + 1].strip_prefix(shown.repeat(count)) else panic("the name comes first")
@@ -57,7 +57,7 @@ fn limits_of(texts: [Str]) -> List<Limit> {
   texts.map(text => Limit.read(text) else panic("the limit is valid"))
 }
 
-test "the limits that were passed follow the table, by tensor, then type, then limit" {
+test "the limits that were exceeded follow the table, by tensor, then type, then limit" {
   a = Row { ..row_named("a"), tally: Tally { flushed: 1, largest_error: 0.5 } }
   a_wider = Row { ..a, to: :bf16, tally: Tally { rounded: 1, largest_error: 0.25 } }
   (a_kept, b) = (Row { ..row_named("a"), to: :f32 }, Row { ..a, name: "b" })
@@ -78,15 +78,15 @@ test "the limits that were passed follow the table, by tensor, then type, then l
 
     """
 
-  expect report.format(limits) == format(report.rows) + lines
+  expect report.format(limits) == format_table(report.rows) + lines
 }
 
 test "the sizes come last, and only with a limit" {
   rows: List<Row> = [row_named("a")]
   report = Report { rows, trials: [rows], input_size: 209, copy_size: 191 }
-  expect report.format([]) == format(rows)
+  expect report.format([]) == format_table(rows)
   expect report.format(limits_of(["error=0"]))
-    == format(rows) + "size: 209 bytes before, 191 after\n"
+    == format_table(rows) + "size: 209 bytes before, 191 after\n"
 }
 
 test "a name is shown below the table as it is in it" {

@@ -98,7 +98,7 @@ test "empty and repeated names, odd shapes and trailing bytes" with scenarios {
 
 test "a checkpoint with no tensors" with scenarios {
   with_input(file_of([], []), () => {
-    expect run_command("in out --to f16") == CommandResult { stdout: report.format([]) }
+    expect run_command("in out --to f16") == CommandResult { stdout: report.format_table([]) }
     expect read_file_bytes("out") == file_of([], [])
   })
 }
@@ -123,7 +123,8 @@ test "matches the model" (types: List<Precision>, to: Precision) with scenarios 
   }
 
   with_input(file_of(tensors, data), () => {
-    expect run_command("in out --to {to.name}") == CommandResult { stdout: report.format(rows) }
+    expect run_command("in out --to {to.name}")
+      == CommandResult { stdout: report.format_table(rows) }
     expect read_file_bytes("out") == file_of(new_tensors, new_data)
   })
 }
@@ -135,7 +136,7 @@ test "a tensor that's longer than a run" with scenarios {
   with_input(file_of([vector("w", :f32, 0, count)], input), () => {
     tally = Tally { exact: count - 2, rounded: 2, largest_error: 1.0 }
     expect run_command("in out --to f16").stdout
-      == report.format([Row { name: "w", from: :f32, to: :f16, tally }])
+      == report.format_table([Row { name: "w", from: :f32, to: :f16, tally }])
     expect read_file_bytes("out")
       == file_of([vector("w", :f16, 0, count)], model.data_of(:f16, [0x6800] + after + [0x4000]))
   })
@@ -173,7 +174,8 @@ test "a tensor of several runs matches the model, for each pair of types" with s
 
   with_input(input, () => {
     rows = [Row { name: "long", from, to, tally }, Row { name: "next", from, to, tally: once }]
-    expect run_command("in out --to {to.name}") == CommandResult { stdout: report.format(rows) }
+    expect run_command("in out --to {to.name}")
+      == CommandResult { stdout: report.format_table(rows) }
     expect read_file_bytes("out") == expected
   })
 }
@@ -189,6 +191,6 @@ test "the largest error is reported whichever run it's in" with scenarios {
   with_input(file_of([vector("w", :f32, 0, count)], data), () => {
     tally = Tally { exact: count - 3, rounded: 3, largest_error: 1.0 }
     expect run_command("in out --to f16").stdout
-      == report.format([Row { name: "w", from: :f32, to: :f16, tally }])
+      == report.format_table([Row { name: "w", from: :f32, to: :f16, tally }])
   })
 }

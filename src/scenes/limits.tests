@@ -195,11 +195,11 @@ test "limits give what naming the model's types would" (types: List<Precision>) 
     list = if i == 0 { first_list[..] } else { other_list[..] }
     for k, word in list {
       to = Precision.from_name(word) else from
-      passed = limits.filter(limit => limit.is_passed(from, to, elements))
-      for limit in passed { lines.add("t{i}: {to.name} is over {limit.typed()}\n") }
-      if passed.is_empty() or k == list.size - 1 {
+      exceeded = limits.filter(limit => limit.is_exceeded(from, to, elements))
+      for limit in exceeded { lines.add("t{i}: {to.name} is over {limit.typed()}\n") }
+      if exceeded.is_empty() or k == list.size - 1 {
         named.add(" --set t{i}={to.name}")
-        fits = fits and passed.is_empty()
+        fits = fits and exceeded.is_empty()
         break
       }
     }
