@@ -84,7 +84,7 @@ pub fn Destination.save(self, data: [u8]) {
   {
     draft.write_at(0, data)
     sync(draft)
-    publish(draft)
+    fail_unless_done(:publish(Disk.publish(draft, even_if_canceled: false, stays_open: true)))
 
     // Where a folder can't be synced, syncing the file again is the most that can be done.
     sync_names(@folder) catch :invalid | :denied { sync(draft) }
@@ -95,15 +95,7 @@ pub fn Destination.save(self, data: [u8]) {
   }
 }
 
-fn sync(file: OpenFile) {
-  match Disk.sync_yielding(file, true) {
-    :done => {}
-    :failed(reason) => fail reason
-    :timed_out => fail FsError.busy
-    :canceled => fail FsError.canceled
-    :malformed => fail FsError.other
-  }
-}
+fn sync(file: OpenFile) { fail_unless_done(:sync(Disk.sync_yielding(file, true))) }
 
 fn sync_names(folder: OpenFile) {
   match FileControl.reopen(folder) {
@@ -118,12 +110,15 @@ fn sync_names(folder: OpenFile) {
 // Just dropping a file whose sync has failed would print a second message about that.
 fn close_after_failure(file: OpenFile) { _ = Disk.close(file) }
 
-fn publish(draft: OpenFile) {
-  match Disk.publish(draft, even_if_canceled: false, stays_open: true) {
-    :done => {}
-    :failed(reason) => fail reason
-    :timed_out => fail FsError.busy
-    :canceled => fail FsError.canceled
-    :malformed => fail FsError.other
+// Each operation of a port answers in a type of its own, though these two have the same cases.
+type Answer = sync(Disk.sync_yielding) | publish(Disk.publish)
+
+fn fail_unless_done(answer: Answer) {
+  match answer {
+    :sync(:done) | :publish(:done) => {}
+    :sync(:failed(reason)) | :publish(:failed(reason)) => fail reason
+    :sync(:timed_out) | :publish(:timed_out) => fail FsError.busy
+    :sync(:canceled) | :publish(:canceled) => fail FsError.canceled
+    :sync(:malformed) | :publish(:malformed) => fail FsError.other
   }
 }
