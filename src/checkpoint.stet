@@ -8,14 +8,15 @@ import ./faithful {
   are_trials, data_of, end_of, is_checkpoint, is_copied, is_faithful, is_packed, is_row_true,
   is_search, is_trial, is_tried, is_within,
 }
-import ./format { entries_bytes, entry_bytes, header_bytes }
+import ./format { header_bytes }
 import ./header { Header, Tensor }
-import ./layout { Damage, prefix_size }
+import ./layout
 import ./limit { Limit, needs_magnitude }
 import ./magnitude { is_largest, largest_in_run, largest_of_both }
 import ./paired { convert_run, max_count }
 import ./precision { Precision }
 import ./report { Report, Row }
+import ./source { Source, has_a_read_failed }
 import ./stamp { Stamp }
 import ./tally { Tally }
 import ./written { Written }
@@ -188,15 +189,15 @@ fn write_copy(
     }
   }
 
-  (original, data_start) = read_header(file)
-  input_size = data_start + original.data_size
+  source = Source.of(file)
+  input_size = source.file_size()
   if limits.is_empty() {
-    targets = original.tensors.map(tensor => choose(tensor)[0])
-    rows = write_tensors(file, original, data_start, targets, limits, edit written, add)
+    targets = source.header.tensors.map(tensor => choose(tensor)[0])
+    rows = write_tensors(source, targets, limits, edit written, add)
     return Report { rows, trials: [], input_size, copy_size: written.size }
   }
 
-  trials = try_tensors(file, original, data_start, choose, limits)
+  trials = try_tensors(source, choose, limits)
   planned = trials.map(tried => tried[tried.size - 1])
   if not planned.all(row => row.meets(limits)) {
     return Report { rows: planned, trials, input_size, copy_size: none }
@@ -205,18 +206,18 @@ fn write_copy(
   // A write through a memory mapping may move none of the file's times. It mustn't put a tensor
   // over a limit after its trial.
   targets = planned.map(row => row.to)
-  rows = write_tensors(file, original, data_start, targets, limits, edit written, add)
+  rows = write_tensors(source, targets, limits, edit written, add)
   prove every contents: List<u8> {
     every i in 0..rows.size {
-      if is_read(file, contents, original, data_start) { rows[i] == planned[i] }
+      if source.holds(contents) { rows[i] == planned[i] }
     }
   } by {
-    tensor = original.tensors[i]
+    tensor = source.header.tensors[i]
     faithful.trials_agree(
       rows[i],
       planned[i],
       tensor,
-      data_of(contents, data_start, tensor),
+      data_of(contents, source.data_start, tensor),
       limits,
     )
   }
@@ -231,23 +232,22 @@ fn write_copy(
 
 // Returns each tensor's row in each type that was tried.
 fn try_tensors(
-  file: io.File,
-  original: Header,
-  data_start: Size,
+  source: Source,
   choose: fn(Tensor) -> Candidates,
   limits: [Limit],
 ) -> List<List<Row>> {
   claim never uses files except [files.read]
   claim if succeeds {
-    result.size == original.tensors.size
-      and every i in 0..result.size { is_search(result[i], choose(original.tensors[i]), limits) }
+    result.size == source.header.tensors.size and every i in 0..result.size {
+      is_search(result[i], choose(source.header.tensors[i]), limits)
+    }
   }
 
   claim every contents: List<u8> {
-    if is_read(file, contents, original, data_start) {
+    if source.holds(contents) {
       if succeeds {
-        every i, tensor in original.tensors {
-          are_trials(result[i], tensor, data_of(contents, data_start, tensor), limits)
+        every i, tensor in source.header.tensors {
+          are_trials(result[i], tensor, data_of(contents, source.data_start, tensor), limits)
         }
       } else {
         has_a_read_failed() or Written.write failed _
@@ -256,19 +256,22 @@ fn try_tensors(
   }
 
   var trials = List<List<Row>>(), buffers = Buffers {}
-  for i, tensor in original.tensors {
+  for i, tensor in source.header.tensors {
     invariant trials.size == i
-    invariant every k in 0..i { is_search(trials[k], choose(original.tensors[k]), limits) }
+    invariant every k in 0..i {
+      is_search(trials[k], choose(source.header.tensors[k]), limits)
+    }
+
     invariant every contents: List<u8> {
-      if is_read(file, contents, original, data_start) {
+      if source.holds(contents) {
         every k in 0..i {
-          data = data_of(contents, data_start, original.tensors[k])
-          are_trials(trials[k], original.tensors[k], data, limits)
+          data = data_of(contents, source.data_start, source.header.tensors[k])
+          are_trials(trials[k], source.header.tensors[k], data, limits)
         }
       }
     }
 
-    trials.push(try_types(file, data_start, tensor, choose(tensor), limits, edit buffers))
+    trials.push(try_types(source, tensor, choose(tensor), limits, edit buffers))
   }
 
   trials
@@ -276,8 +279,7 @@ fn try_tensors(
 
 // Returns the tensor's row in each type, up to the first that meets the limits.
 fn try_types(
-  file: io.File,
-  data_start: Size,
+  source: Source,
   tensor: Tensor,
   types: Candidates,
   limits: [Limit],
@@ -286,9 +288,9 @@ fn try_types(
   claim never uses files except [files.read]
   claim if succeeds { is_search(result, types, limits) }
   claim every contents: List<u8> {
-    if has_tensor(file, contents, data_start, tensor) {
+    if source.has_tensor(contents, tensor) {
       if succeeds {
-        are_trials(result, tensor, data_of(contents, data_start, tensor), limits)
+        are_trials(result, tensor, data_of(contents, source.data_start, tensor), limits)
       } else {
         has_a_read_failed() or Written.write failed _
       }
@@ -297,7 +299,7 @@ fn try_types(
 
   var tried = List<Row>()
   for i, to in types {
-    tried.push(try_type(file, data_start, tensor, to, limits, edit buffers))
+    tried.push(try_type(source, tensor, to, limits, edit buffers))
     if tried[i].meets(limits) { break }
   }
 
@@ -306,8 +308,7 @@ fn try_types(
 
 // Returns the row that the tensor would have in this type.
 fn try_type(
-  file: io.File,
-  data_start: Size,
+  source: Source,
   tensor: Tensor,
   to: Precision,
   limits: [Limit],
@@ -316,9 +317,9 @@ fn try_type(
   claim never uses files except [files.read]
   claim if succeeds { result.to == to }
   claim every contents: List<u8> {
-    if has_tensor(file, contents, data_start, tensor) {
+    if source.has_tensor(contents, tensor) {
       if succeeds {
-        is_trial(result, tensor, data_of(contents, data_start, tensor), limits)
+        is_trial(result, tensor, data_of(contents, source.data_start, tensor), limits)
       } else {
         has_a_read_failed() or Written.write failed _
       }
@@ -332,20 +333,18 @@ fn try_type(
   }
 
   var dropped = Written()
-  write_tensor(file, data_start, tensor, to, limits, edit buffers, edit dropped, _ => {})
+  write_tensor(source, tensor, to, limits, edit buffers, edit dropped, _ => {})
 }
 
 // Writes a header, and each tensor in its target's type.
 fn write_tensors(
-  file: io.File,
-  original: Header,
-  data_start: Size,
+  source: Source,
   targets: [Precision],
   limits: [Limit],
   edit written: Written,
   add: fn([u8]) fails io.Error,
 ) -> List<Row> {
-  require targets.size == original.tensors.size
+  require targets.size == source.header.tensors.size
   proved require written.bytes.is_empty()
   claim never uses files except [files.read, add]
   claim if succeeds { result.size == targets.size }
@@ -354,33 +353,31 @@ fn write_tensors(
   }
 
   claim every contents: List<u8> {
-    if succeeds and is_read(file, contents, original, data_start) {
+    if succeeds and source.holds(contents) {
       any copies: List<Tensor> {
-        is_faithful(contents, original.tensors, written.bytes, copies, result)
+        is_faithful(contents, source.header.tensors, written.bytes, copies, result)
       }
     }
   }
 
   claim every contents: List<u8> {
-    if succeeds and is_read(file, contents, original, data_start) {
-      every i, tensor in original.tensors {
-        is_trial(result[i], tensor, data_of(contents, data_start, tensor), limits)
+    if succeeds and source.holds(contents) {
+      every i, tensor in source.header.tensors {
+        is_trial(result[i], tensor, data_of(contents, source.data_start, tensor), limits)
       }
     }
   }
 
   claim every contents: List<u8> {
-    if is_read(file, contents, original, data_start) {
-      succeeds or has_a_read_failed() or Written.write failed _
-    }
+    if source.holds(contents) { succeeds or has_a_read_failed() or Written.write failed _ }
   }
 
-  copies = retyped(original, targets).tensors
+  copies = retyped(source.header, targets).tensors
   written.write(layout.encode(copies), add)
 
   spec copy_start = header_bytes(copies).size
   var rows = List<Row>(), buffers = Buffers {}
-  for i, tensor in original.tensors {
+  for i, tensor in source.header.tensors {
     // The copy has its header and the earlier tensors, each in the place that the header gives.
     invariant rows.size == i and header_bytes(copies).is_prefix_of(written.bytes)
     invariant written.bytes.size == copy_start + end_of(copies, i)
@@ -389,27 +386,18 @@ fn write_tensors(
     }
 
     invariant every contents: List<u8> {
-      if is_read(file, contents, original, data_start) {
+      if source.holds(contents) {
         every k in 0..i {
-          input = data_of(contents, data_start, original.tensors[k])
+          input = data_of(contents, source.data_start, source.header.tensors[k])
           output = data_of(written.bytes, copy_start, copies[k])
-          is_row_true(rows[k], original.tensors[k], input, copies[k], output)
-            and is_trial(rows[k], original.tensors[k], input, limits)
+          is_row_true(rows[k], source.header.tensors[k], input, copies[k], output)
+            and is_trial(rows[k], source.header.tensors[k], input, limits)
         }
       }
     }
 
     spec earlier = written.bytes
-    row = write_tensor(
-      file,
-      data_start,
-      tensor,
-      targets[i],
-      limits,
-      edit buffers,
-      edit written,
-      add,
-    )
+    row = write_tensor(source, tensor, targets[i], limits, edit buffers, edit written, add)
     rows.push(row)
     prove tensor.element_count() == header.product(tensor.shape)
     prove written.bytes.size == earlier.size + copies[i].byte_length
@@ -420,119 +408,12 @@ fn write_tensors(
   }
 
   prove every contents: List<u8> {
-    if is_read(file, contents, original, data_start) {
-      is_faithful(contents, original.tensors, written.bytes, copies, rows)
+    if source.holds(contents) {
+      is_faithful(contents, source.header.tensors, written.bytes, copies, rows)
     }
   }
 
   rows
-}
-
-// Whether the file has these contents, which have this header.
-spec fn is_read(file: io.File, contents: [u8], original: Header, data_start: Int) -> Bool {
-  io.holds(file.name, contents)
-    and is_checkpoint(contents, original.tensors)
-    and data_start == header_bytes(original.tensors).size
-}
-
-// Whether the file has these contents, which have all of this tensor's data.
-spec fn has_tensor(file: io.File, contents: [u8], data_start: Int, tensor: Tensor) -> Bool {
-  io.holds(file.name, contents) and data_start + tensor.offset + tensor.byte_length <= contents.size
-}
-
-spec fn has_a_read_failed() -> Bool {
-  io.File.size failed _ or io.File.read_exact failed _ or io.File.read_at failed _
-}
-
-// Returns the header, and where the data starts.
-fn read_header(file: io.File) -> (Header, Size) {
-  claim never panics
-  claim never uses files except [files.read]
-  claim every contents: List<u8> {
-    if succeeds and io.holds(file.name, contents) {
-      is_checkpoint(contents, result.0.tensors) and result.1 == header_bytes(result.0.tensors).size
-    }
-  }
-
-  claim every contents: List<u8> {
-    every tensors: List<Tensor> {
-      if io.holds(file.name, contents) and is_checkpoint(contents, tensors) {
-        succeeds or has_a_read_failed()
-      }
-    }
-  }
-
-  file_size = file.size()
-  prefix = file.read_exact(0, min(prefix_size, file_size)) else fail file.error(:changed)
-  entries_size = layout.decode_prefix(prefix, file_size)
-  check_entries_fit(file, entries_size)
-  entries = file.read_exact(prefix_size, entries_size) else fail file.error(:changed)
-  data_start = prefix_size + entries_size
-  (Header.check(layout.decode_entries(entries), file_size - data_start), data_start)
-}
-
-// Steps through the entries without loading them. If their size is damaged, it may cover gigabytes
-// of weights, and this refuses it where those begin.
-fn check_entries_fit(file: io.File, entries_size: Size) {
-  claim every contents: List<u8> {
-    every tensors: List<Tensor> {
-      if io.holds(file.name, contents) and has_entries(contents, entries_size, tensors) {
-        succeeds or has_a_read_failed()
-      }
-    }
-  }
-
-  end = prefix_size + entries_size
-  var at = prefix_size
-  spec var count = 0
-  while at < end {
-    invariant every contents: List<u8> {
-      every tensors: List<Tensor> {
-        if io.holds(file.name, contents) and has_entries(contents, entries_size, tensors) {
-          count <= tensors.size and contents[at..end] == entries_bytes(tensors[count..])
-        }
-      }
-    }
-
-    prove every contents: List<u8> {
-      every tensors: List<Tensor> {
-        if io.holds(file.name, contents) and has_entries(contents, entries_size, tensors) {
-          count < tensors.size
-            and contents[at..end]
-              == entry_bytes(tensors[count]) + entries_bytes(tensors[count + 1..])
-        }
-      }
-    }
-
-    at += measure_entry(file, at, end - at)
-    spec count += 1
-  }
-}
-
-spec fn has_entries(contents: [u8], entries_size: Int, tensors: [Tensor]) -> Bool {
-  0 <= entries_size <= contents.size - prefix_size
-    and contents[prefix_size..prefix_size + entries_size] == entries_bytes(tensors)
-}
-
-// Returns the size of the entry that begins at this position, if it has room.
-fn measure_entry(file: io.File, at: Size, room: Size) -> Size {
-  claim if succeeds { 0 < result <= room }
-  claim every contents: List<u8> {
-    every tensor: Tensor {
-      if io.holds(file.name, contents)
-          and at + room <= contents.size
-          and entry_bytes(tensor).is_prefix_of(contents[at..at + room]) {
-        (succeeds and result == entry_bytes(tensor).size) or has_a_read_failed()
-      }
-    }
-  }
-
-  name = layout.measure_name(peek(file, at, room), room)
-  name + layout.measure_rest(peek(file, at + name, room - name), room - name)
-}
-
-fn peek(file: io.File, at: Int, room: Size) -> List<u8> {
-  file.read_exact(at, min(layout.peek_size, room)) else fail file.error(:changed)
 }
 
 // Returns the header of a copy in which each tensor has its target's type. The data is in the
@@ -575,8 +456,7 @@ type Buffers {
 }
 
 fn write_tensor(
-  file: io.File,
-  data_start: Size,
+  source: Source,
   tensor: Tensor,
   to: Precision,
   limits: [Limit],
@@ -600,8 +480,8 @@ fn write_tensor(
   }
 
   claim every contents: List<u8> {
-    if succeeds and io.holds(file.name, contents) {
-      data = data_of(contents, data_start, tensor)
+    if succeeds and io.holds(source.file.name, contents) {
+      data = data_of(contents, source.data_start, tensor)
       is_copied(
         written.bytes[start..],
         result.tally,
@@ -614,13 +494,13 @@ fn write_tensor(
   }
 
   claim every contents: List<u8> {
-    if succeeds and io.holds(file.name, contents) {
-      is_trial(result, tensor, data_of(contents, data_start, tensor), limits)
+    if succeeds and io.holds(source.file.name, contents) {
+      is_trial(result, tensor, data_of(contents, source.data_start, tensor), limits)
     }
   }
 
   claim every contents: List<u8> {
-    if has_tensor(file, contents, data_start, tensor) {
+    if source.has_tensor(contents, tensor) {
       succeeds or has_a_read_failed() or Written.write failed _
     }
   }
@@ -633,13 +513,13 @@ fn write_tensor(
     invariant (old written.bytes).is_prefix_of(written.bytes)
       and written.bytes.size == start + first * to.width
     invariant every contents: List<u8> {
-      if io.holds(file.name, contents) {
+      if io.holds(source.file.name, contents) {
         is_copied(
           written.bytes[start..],
           tally,
           from,
           to,
-          data_of(contents, data_start, tensor),
+          data_of(contents, source.data_start, tensor),
           first,
         )
       }
@@ -647,18 +527,18 @@ fn write_tensor(
 
     invariant if from == to or not needs_magnitude(limits) { magnitude == 0.0 }
     invariant every contents: List<u8> {
-      if io.holds(file.name, contents) and from != to and needs_magnitude(limits) {
-        is_largest(magnitude, from, data_of(contents, data_start, tensor), first)
+      if io.holds(source.file.name, contents) and from != to and needs_magnitude(limits) {
+        is_largest(magnitude, from, data_of(contents, source.data_start, tensor), first)
       }
     }
 
     count = min(max_count, element_count - first)
     edit input = buffers.input[..count * from.width]
-    position = data_start + Int(tensor.offset) + first * from.width
-    if file.read_at(position, edit input) < input.size { fail file.error(:changed) }
+    position = source.data_start + Int(tensor.offset) + first * from.width
+    if source.file.read_at(position, edit input) < input.size { fail source.file.error(:changed) }
     prove every contents: List<u8> {
-      if io.holds(file.name, contents) {
-        data = data_of(contents, data_start, tensor)
+      if io.holds(source.file.name, contents) {
+        data = data_of(contents, source.data_start, tensor)
         (first + count) * from.width <= data.size
           and input == data[first * from.width..(first + count) * from.width]
       }
@@ -676,12 +556,12 @@ fn write_tensor(
       written.write(output, add)
       prove written.bytes[start..] == earlier + output
       prove every contents: List<u8> {
-        if io.holds(file.name, contents) {
-          data = data_of(contents, data_start, tensor)
+        if io.holds(source.file.name, contents) {
+          data = data_of(contents, source.data_start, tensor)
           is_copied(written.bytes[start..], tally.plus(cost), from, to, data, first + count)
         }
       } by {
-        data = data_of(contents, data_start, tensor)
+        data = data_of(contents, source.data_start, tensor)
         elements.slice_is_a_run(from, data, first, count, input)
         elements.runs_join_up(from, to, data, first, count, input, earlier, output)
         elements.costs_add_up(from, to, data, first, count, input, tally, cost, tally.plus(cost))
@@ -691,12 +571,12 @@ fn write_tensor(
       if needs_magnitude(limits) {
         largest = largest_in_run(from, count, input)
         prove every contents: List<u8> {
-          if io.holds(file.name, contents) {
-            data = data_of(contents, data_start, tensor)
+          if io.holds(source.file.name, contents) {
+            data = data_of(contents, source.data_start, tensor)
             is_largest(max(magnitude, largest), from, data, first + count)
           }
         } by {
-          data = data_of(contents, data_start, tensor)
+          data = data_of(contents, source.data_start, tensor)
           elements.slice_is_a_run(from, data, first, count, input)
           largest_of_both(from, data, first, count, input, magnitude, largest)
         }
