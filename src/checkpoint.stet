@@ -2,23 +2,20 @@
 import file_changes
 import io
 import ./choice { Candidates }
+import ./converter { Converter }
 import ./destination { Destination }
-import ./elements
 import ./faithful {
-  are_trials, data_of, end_of, is_checkpoint, is_copied, is_faithful, is_packed, is_row_true,
-  is_search, is_trial, is_tried, is_within,
+  are_trials, data_of, end_of, is_checkpoint, is_faithful, is_packed, is_row_true, is_search,
+  is_trial, is_tried, is_within,
 }
 import ./format { header_bytes }
 import ./header { Header, Tensor }
 import ./layout
-import ./limit { Limit, needs_magnitude }
-import ./magnitude { is_largest, largest_in_run, largest_of_both }
-import ./paired { convert_run, max_count }
+import ./limit { Limit }
 import ./precision { Precision }
 import ./report { Report, Row }
 import ./source { Source, has_a_read_failed }
 import ./stamp { Stamp }
-import ./tally { Tally }
 import ./written { Written }
 
 // A tensor is over a limit in every type that it may have.
@@ -213,13 +210,7 @@ fn write_copy(
     }
   } by {
     tensor = source.header.tensors[i]
-    faithful.trials_agree(
-      rows[i],
-      planned[i],
-      tensor,
-      data_of(contents, source.data_start, tensor),
-      limits,
-    )
+    faithful.trials_agree(rows[i], planned[i], tensor, source.data_of(contents, tensor), limits)
   }
 
   if rows != planned { fail file.error(:changed) }
@@ -247,15 +238,15 @@ fn try_tensors(
     if source.holds(contents) {
       if succeeds {
         every i, tensor in source.header.tensors {
-          are_trials(result[i], tensor, data_of(contents, source.data_start, tensor), limits)
+          are_trials(result[i], tensor, source.data_of(contents, tensor), limits)
         }
       } else {
-        has_a_read_failed() or Written.write failed _
+        has_a_read_failed()
       }
     }
   }
 
-  var trials = List<List<Row>>(), buffers = Buffers {}
+  var trials = List<List<Row>>(), converter = Converter(source, limits)
   for i, tensor in source.header.tensors {
     invariant trials.size == i
     invariant every k in 0..i {
@@ -265,75 +256,39 @@ fn try_tensors(
     invariant every contents: List<u8> {
       if source.holds(contents) {
         every k in 0..i {
-          data = data_of(contents, source.data_start, source.header.tensors[k])
+          data = source.data_of(contents, source.header.tensors[k])
           are_trials(trials[k], source.header.tensors[k], data, limits)
         }
       }
     }
 
-    trials.push(try_types(source, tensor, choose(tensor), limits, edit buffers))
+    trials.push(try_types(edit converter, tensor, choose(tensor)))
   }
 
   trials
 }
 
 // Returns the tensor's row in each type, up to the first that meets the limits.
-fn try_types(
-  source: Source,
-  tensor: Tensor,
-  types: Candidates,
-  limits: [Limit],
-  edit buffers: Buffers,
-) -> List<Row> {
+fn try_types(edit converter: Converter, tensor: Tensor, types: Candidates) -> List<Row> {
   claim never uses files except [files.read]
-  claim if succeeds { is_search(result, types, limits) }
+  claim if succeeds { is_search(result, types, converter.limits) }
   claim every contents: List<u8> {
-    if source.has_tensor(contents, tensor) {
+    if converter.source.has_tensor(contents, tensor) {
       if succeeds {
-        are_trials(result, tensor, data_of(contents, source.data_start, tensor), limits)
+        are_trials(result, tensor, converter.source.data_of(contents, tensor), converter.limits)
       } else {
-        has_a_read_failed() or Written.write failed _
+        has_a_read_failed()
       }
     }
   }
 
   var tried = List<Row>()
   for i, to in types {
-    tried.push(try_type(source, tensor, to, limits, edit buffers))
-    if tried[i].meets(limits) { break }
+    tried.push(converter.measure(tensor, to))
+    if tried[i].meets(converter.limits) { break }
   }
 
   tried
-}
-
-// Returns the row that the tensor would have in this type.
-fn try_type(
-  source: Source,
-  tensor: Tensor,
-  to: Precision,
-  limits: [Limit],
-  edit buffers: Buffers,
-) -> Row {
-  claim never uses files except [files.read]
-  claim if succeeds { result.to == to }
-  claim every contents: List<u8> {
-    if source.has_tensor(contents, tensor) {
-      if succeeds {
-        is_trial(result, tensor, data_of(contents, source.data_start, tensor), limits)
-      } else {
-        has_a_read_failed() or Written.write failed _
-      }
-    }
-  }
-
-  // Keeping a type costs nothing, whatever the data is.
-  if to == tensor.precision {
-    tally = Tally { exact: Int(tensor.element_count()) }
-    return Row { name: tensor.name, from: to, to, tally }
-  }
-
-  var dropped = Written()
-  write_tensor(source, tensor, to, limits, edit buffers, edit dropped, _ => {})
 }
 
 // Writes a header, and each tensor in its target's type.
@@ -363,7 +318,7 @@ fn write_tensors(
   claim every contents: List<u8> {
     if succeeds and source.holds(contents) {
       every i, tensor in source.header.tensors {
-        is_trial(result[i], tensor, data_of(contents, source.data_start, tensor), limits)
+        is_trial(result[i], tensor, source.data_of(contents, tensor), limits)
       }
     }
   }
@@ -376,7 +331,7 @@ fn write_tensors(
   written.write(layout.encode(copies), add)
 
   spec copy_start = header_bytes(copies).size
-  var rows = List<Row>(), buffers = Buffers {}
+  var rows = List<Row>(), converter = Converter(source, limits)
   for i, tensor in source.header.tensors {
     // The copy has its header and the earlier tensors, each in the place that the header gives.
     invariant rows.size == i and header_bytes(copies).is_prefix_of(written.bytes)
@@ -388,7 +343,7 @@ fn write_tensors(
     invariant every contents: List<u8> {
       if source.holds(contents) {
         every k in 0..i {
-          input = data_of(contents, source.data_start, source.header.tensors[k])
+          input = source.data_of(contents, source.header.tensors[k])
           output = data_of(written.bytes, copy_start, copies[k])
           is_row_true(rows[k], source.header.tensors[k], input, copies[k], output)
             and is_trial(rows[k], source.header.tensors[k], input, limits)
@@ -397,8 +352,7 @@ fn write_tensors(
     }
 
     spec earlier = written.bytes
-    row = write_tensor(source, tensor, targets[i], limits, edit buffers, edit written, add)
-    rows.push(row)
+    rows.push(converter.write(tensor, targets[i], edit written, add))
     prove tensor.element_count() == header.product(tensor.shape)
     prove written.bytes.size == earlier.size + copies[i].byte_length
     prove data_of(written.bytes, copy_start, copies[i]) == written.bytes[earlier.size..]
@@ -447,146 +401,4 @@ fn retyped(original: Header, targets: [Precision]) -> Header {
   Header.check(tensors, Int(offset)) catch refusal {
     panic("the copy's header is wrong: {refusal}")
   }
-}
-
-// Room for one run, which all the tensors share.
-type Buffers {
-  input: List<u8> = List.filled(4 * max_count, 0),
-  output: List<u8> = List.filled(4 * max_count, 0),
-}
-
-fn write_tensor(
-  source: Source,
-  tensor: Tensor,
-  to: Precision,
-  limits: [Limit],
-  edit buffers: Buffers,
-  edit written: Written,
-  add: fn([u8]) fails io.Error,
-) -> Row {
-  spec start = old written.bytes.size
-  claim never uses files except [files.read, add]
-  claim if succeeds {
-    result.name == tensor.name and result.from == tensor.precision
-  }
-
-  claim if succeeds {
-    result.to == to and result.tally.total() == tensor.element_count()
-  }
-
-  claim if succeeds {
-    (old written.bytes).is_prefix_of(written.bytes)
-      and written.bytes.size == start + tensor.element_count() * to.width
-  }
-
-  claim every contents: List<u8> {
-    if succeeds and io.holds(source.file.name, contents) {
-      data = data_of(contents, source.data_start, tensor)
-      is_copied(
-        written.bytes[start..],
-        result.tally,
-        tensor.precision,
-        to,
-        data,
-        tensor.element_count(),
-      )
-    }
-  }
-
-  claim every contents: List<u8> {
-    if succeeds and io.holds(source.file.name, contents) {
-      is_trial(result, tensor, data_of(contents, source.data_start, tensor), limits)
-    }
-  }
-
-  claim every contents: List<u8> {
-    if source.has_tensor(contents, tensor) {
-      succeeds or has_a_read_failed() or Written.write failed _
-    }
-  }
-
-  (from, element_count) = (tensor.precision, Int(tensor.element_count()))
-  var tally = Tally {}, magnitude = F32(0.0), first = 0
-  while first < element_count {
-    // Each element before this run has been counted once, and written once.
-    invariant tally.total() == first and first <= element_count
-    invariant (old written.bytes).is_prefix_of(written.bytes)
-      and written.bytes.size == start + first * to.width
-    invariant every contents: List<u8> {
-      if io.holds(source.file.name, contents) {
-        is_copied(
-          written.bytes[start..],
-          tally,
-          from,
-          to,
-          data_of(contents, source.data_start, tensor),
-          first,
-        )
-      }
-    }
-
-    invariant if from == to or not needs_magnitude(limits) { magnitude == 0.0 }
-    invariant every contents: List<u8> {
-      if io.holds(source.file.name, contents) and from != to and needs_magnitude(limits) {
-        is_largest(magnitude, from, data_of(contents, source.data_start, tensor), first)
-      }
-    }
-
-    count = min(max_count, element_count - first)
-    edit input = buffers.input[..count * from.width]
-    position = source.data_start + Int(tensor.offset) + first * from.width
-    if source.file.read_at(position, edit input) < input.size { fail source.file.error(:changed) }
-    prove every contents: List<u8> {
-      if io.holds(source.file.name, contents) {
-        data = data_of(contents, source.data_start, tensor)
-        (first + count) * from.width <= data.size
-          and input == data[first * from.width..(first + count) * from.width]
-      }
-    }
-
-    // A tensor that keeps its type is copied as it is, which also keeps its NaNs' payloads.
-    spec earlier = written.bytes[start..]
-    if from == to {
-      written.write(input, add)
-      tally.exact += count
-      prove written.bytes[start..] == earlier + input
-    } else {
-      edit output = buffers.output[..count * to.width]
-      cost = convert_run(from, to, count, input, edit output)
-      written.write(output, add)
-      prove written.bytes[start..] == earlier + output
-      prove every contents: List<u8> {
-        if io.holds(source.file.name, contents) {
-          data = data_of(contents, source.data_start, tensor)
-          is_copied(written.bytes[start..], tally.plus(cost), from, to, data, first + count)
-        }
-      } by {
-        data = data_of(contents, source.data_start, tensor)
-        elements.slice_is_a_run(from, data, first, count, input)
-        elements.runs_join_up(from, to, data, first, count, input, earlier, output)
-        elements.costs_add_up(from, to, data, first, count, input, tally, cost, tally.plus(cost))
-      }
-
-      tally = tally.plus(cost)
-      if needs_magnitude(limits) {
-        largest = largest_in_run(from, count, input)
-        prove every contents: List<u8> {
-          if io.holds(source.file.name, contents) {
-            data = data_of(contents, source.data_start, tensor)
-            is_largest(max(magnitude, largest), from, data, first + count)
-          }
-        } by {
-          data = data_of(contents, source.data_start, tensor)
-          elements.slice_is_a_run(from, data, first, count, input)
-          largest_of_both(from, data, first, count, input, magnitude, largest)
-        }
-
-        magnitude = max(magnitude, largest)
-      }
-    }
-
-    first += count
-  }
-
-  Row { name: tensor.name, from, to, tally, magnitude }
 }

@@ -121,6 +121,17 @@ spec fn has_its_magnitude(row: Row, input: [u8], count: Int, limits: [Limit]) ->
   }
 }
 
+// Whether the row is true of as many of the tensor's first elements as it counts.
+pub spec fn is_trial_so_far(row: Row, input: [u8], limits: [Limit]) -> Bool {
+  count = row.tally.total()
+  has_its_magnitude(row, input, count, limits)
+    and if row.from == row.to {
+      row.tally.exact == count and row.tally.largest_error == 0.0
+    } else {
+      is_cost(row.tally, row.from, row.to, input, count)
+    }
+}
+
 pub spec fn is_within(row: Row, limits: [Limit]) -> Bool {
   every limit in limits { not limit.is_exceeded_by(row.tally, row.magnitude) }
 }

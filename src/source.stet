@@ -25,6 +25,10 @@ pub spec fn Source.has_tensor(self, contents: [u8], tensor: Tensor) -> Bool {
     and @data_start + tensor.offset + tensor.byte_length <= contents.size
 }
 
+pub spec fn Source.data_of(self, contents: [u8], tensor: Tensor) -> [u8] {
+  faithful.data_of(contents, @data_start, tensor)
+}
+
 pub spec fn has_a_read_failed() -> Bool {
   io.File.size failed _ or io.File.read_exact failed _ or io.File.read_at failed _
 }
@@ -57,6 +61,25 @@ pub fn Source.of(file: io.File) -> Source {
 }
 
 pub fn Source.file_size(self) -> Int { @data_start + @header.data_size }
+
+// Fills `into` with the tensor's data, from the element at index `first` on.
+pub fn Source.read_elements(self, tensor: Tensor, first: Size, edit into: [u8]) {
+  spec start = first * tensor.precision.width
+  proved require 0 < into.size and start + into.size <= tensor.byte_length
+  claim every contents: List<u8> {
+    if succeeds and io.holds(@file.name, contents) {
+      data = @data_of(contents, tensor)
+      start + into.size <= data.size and into == data[start..start + into.size]
+    }
+  }
+
+  claim every contents: List<u8> {
+    if @has_tensor(contents, tensor) { succeeds or has_a_read_failed() }
+  }
+
+  position = @data_start + Int(tensor.offset) + first * tensor.precision.width
+  if @file.read_at(position, edit into) < into.size { fail @file.error(:changed) }
+}
 
 // Steps through the entries without loading them. If their size is damaged, it may cover gigabytes
 // of weights, and this refuses it where those begin.
