@@ -5,8 +5,8 @@ import ./choice { Candidates }
 import ./converter { Converter }
 import ./destination { Destination }
 import ./faithful {
-  are_trials, data_of, end_of, is_checkpoint, is_faithful, is_packed, is_row_true, is_search,
-  is_trial, is_tried, is_within,
+  data_of, end_of, is_checkpoint, is_faithful, is_packed, is_row_true, is_search, is_trial,
+  is_tried, is_within,
 }
 import ./format { header_bytes }
 import ./header { Header, Tensor }
@@ -16,6 +16,7 @@ import ./precision { Precision }
 import ./report { Report, Row }
 import ./source { Source, has_a_read_failed }
 import ./stamp { Stamp }
+import ./trials { try_tensors }
 import ./written { Written }
 
 // A tensor is over a limit in every type that it may have.
@@ -188,13 +189,14 @@ fn write_copy(
 
   source = Source.of(file)
   input_size = source.file_size()
+  var converter = Converter(source, limits)
   if limits.is_empty() {
     targets = source.header.tensors.map(tensor => choose(tensor)[0])
-    rows = write_tensors(source, targets, limits, edit written, add)
+    rows = write_tensors(edit converter, targets, edit written, add)
     return Report { rows, trials: [], input_size, copy_size: written.size }
   }
 
-  trials = try_tensors(source, choose, limits)
+  trials = try_tensors(edit converter, choose)
   planned = trials.map(tried => tried[tried.size - 1])
   if not planned.all(row => row.meets(limits)) {
     return Report { rows: planned, trials, input_size, copy_size: none }
@@ -203,7 +205,7 @@ fn write_copy(
   // A write through a memory mapping may move none of the file's times. It mustn't put a tensor
   // over a limit after its trial.
   targets = planned.map(row => row.to)
-  rows = write_tensors(source, targets, limits, edit written, add)
+  rows = write_tensors(edit converter, targets, edit written, add)
   prove every contents: List<u8> {
     every i in 0..rows.size {
       if source.holds(contents) { rows[i] == planned[i] }
@@ -221,85 +223,17 @@ fn write_copy(
   Report { rows, trials, input_size, copy_size: written.size }
 }
 
-// Returns each tensor's row in each type that was tried.
-fn try_tensors(
-  source: Source,
-  choose: fn(Tensor) -> Candidates,
-  limits: [Limit],
-) -> List<List<Row>> {
-  claim never uses files except [files.read]
-  claim if succeeds {
-    result.size == source.header.tensors.size and every i in 0..result.size {
-      is_search(result[i], choose(source.header.tensors[i]), limits)
-    }
-  }
-
-  claim every contents: List<u8> {
-    if source.holds(contents) {
-      if succeeds {
-        every i, tensor in source.header.tensors {
-          are_trials(result[i], tensor, source.data_of(contents, tensor), limits)
-        }
-      } else {
-        has_a_read_failed()
-      }
-    }
-  }
-
-  var trials = List<List<Row>>(), converter = Converter(source, limits)
-  for i, tensor in source.header.tensors {
-    invariant trials.size == i
-    invariant every k in 0..i {
-      is_search(trials[k], choose(source.header.tensors[k]), limits)
-    }
-
-    invariant every contents: List<u8> {
-      if source.holds(contents) {
-        every k in 0..i {
-          data = source.data_of(contents, source.header.tensors[k])
-          are_trials(trials[k], source.header.tensors[k], data, limits)
-        }
-      }
-    }
-
-    trials.push(try_types(edit converter, tensor, choose(tensor)))
-  }
-
-  trials
-}
-
-// Returns the tensor's row in each type, up to the first that meets the limits.
-fn try_types(edit converter: Converter, tensor: Tensor, types: Candidates) -> List<Row> {
-  claim never uses files except [files.read]
-  claim if succeeds { is_search(result, types, converter.limits) }
-  claim every contents: List<u8> {
-    if converter.source.has_tensor(contents, tensor) {
-      if succeeds {
-        are_trials(result, tensor, converter.source.data_of(contents, tensor), converter.limits)
-      } else {
-        has_a_read_failed()
-      }
-    }
-  }
-
-  var tried = List<Row>()
-  for i, to in types {
-    tried.push(converter.measure(tensor, to))
-    if tried[i].meets(converter.limits) { break }
-  }
-
-  tried
-}
-
 // Writes a header, and each tensor in its target's type.
 fn write_tensors(
-  source: Source,
+  edit converter: Converter,
   targets: [Precision],
-  limits: [Limit],
   edit written: Written,
   add: fn([u8]) fails io.Error,
 ) -> List<Row> {
-  require targets.size == source.header.tensors.size
+  spec source = old converter.source
+  spec limits = old converter.limits
+  spec originals = source.header.tensors
+  require targets.size == converter.source.header.tensors.size
   proved require written.bytes.is_empty()
   claim never uses files except [files.read, add]
   claim if succeeds { result.size == targets.size }
@@ -310,14 +244,14 @@ fn write_tensors(
   claim every contents: List<u8> {
     if succeeds and source.holds(contents) {
       any copies: List<Tensor> {
-        is_faithful(contents, source.header.tensors, written.bytes, copies, result)
+        is_faithful(contents, originals, written.bytes, copies, result)
       }
     }
   }
 
   claim every contents: List<u8> {
     if succeeds and source.holds(contents) {
-      every i, tensor in source.header.tensors {
+      every i, tensor in originals {
         is_trial(result[i], tensor, source.data_of(contents, tensor), limits)
       }
     }
@@ -327,12 +261,12 @@ fn write_tensors(
     if source.holds(contents) { succeeds or has_a_read_failed() or Written.write failed _ }
   }
 
-  copies = retyped(source.header, targets).tensors
+  copies = retyped(converter.source.header, targets).tensors
   written.write(layout.encode(copies), add)
 
   spec copy_start = header_bytes(copies).size
-  var rows = List<Row>(), converter = Converter(source, limits)
-  for i, tensor in source.header.tensors {
+  var rows = List<Row>()
+  for i, tensor in converter.source.header.tensors {
     // The copy has its header and the earlier tensors, each in the place that the header gives.
     invariant rows.size == i and header_bytes(copies).is_prefix_of(written.bytes)
     invariant written.bytes.size == copy_start + end_of(copies, i)
@@ -343,10 +277,10 @@ fn write_tensors(
     invariant every contents: List<u8> {
       if source.holds(contents) {
         every k in 0..i {
-          input = source.data_of(contents, source.header.tensors[k])
+          input = source.data_of(contents, originals[k])
           output = data_of(written.bytes, copy_start, copies[k])
-          is_row_true(rows[k], source.header.tensors[k], input, copies[k], output)
-            and is_trial(rows[k], source.header.tensors[k], input, limits)
+          is_row_true(rows[k], originals[k], input, copies[k], output)
+            and is_trial(rows[k], originals[k], input, limits)
         }
       }
     }
@@ -363,7 +297,7 @@ fn write_tensors(
 
   prove every contents: List<u8> {
     if source.holds(contents) {
-      is_faithful(contents, source.header.tensors, written.bytes, copies, rows)
+      is_faithful(contents, originals, written.bytes, copies, rows)
     }
   }
 

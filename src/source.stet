@@ -39,7 +39,9 @@ pub fn Source.of(file: io.File) -> Source {
   claim never uses files except [files.read]
   claim if succeeds { result.file.name == file.name }
   claim every contents: List<u8> {
-    if succeeds and io.holds(file.name, contents) { result.holds(contents) }
+    if succeeds and io.holds(file.name, contents) {
+      result.holds(contents) and result.data_start + result.header.data_size == contents.size
+    }
   }
 
   claim every contents: List<u8> {
