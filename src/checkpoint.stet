@@ -5,22 +5,22 @@ import ./choice { Candidates }
 import ./converter { Converter }
 import ./destination { Destination }
 import ./faithful {
-  data_of, end_of, is_checkpoint, is_faithful, is_packed, is_row_true, is_search, is_trial,
-  is_tried, is_within,
+  are_within, data_of, end_of, is_checkpoint, is_chosen, is_faithful, is_packed, is_row_true,
+  is_trial, is_within,
 }
 import ./format { header_bytes }
 import ./header { Header, Tensor }
 import ./layout
 import ./limit { Limit }
 import ./precision { Precision }
-import ./report { Report, Row }
+import ./report { Costs, Report, Row }
 import ./source { Source, has_a_read_failed }
 import ./stamp { Stamp }
 import ./trials { try_tensors }
 import ./written { Written }
 
 // A tensor is over a limit in every type that it may have.
-pub data NothingFits { report: Report }
+pub data NothingFits { costs: Costs }
 
 pub data OutputIsInput {}
 
@@ -71,16 +71,12 @@ pub fn convert(
   }
 
   // No copy is saved with a tensor that's over a limit.
-  claim if succeeds {
-    result.copy_size is not none and every row in result.rows { is_within(row, limits) }
-  }
+  claim if succeeds { are_within(result.costs.rows, limits) }
 
   claim if fails NothingFits(unsaved) {
     io.save_with never returned _
       and file_changes.save_by_writer never returned _
-      and unsaved.report.copy_size is none
-      and last write_copy returned report
-      and identical(report, unsaved.report)
+      and any write_copy failed NothingFits(found) { identical(found, unsaved) }
   }
 
   // The library refuses these too, but only says that they're invalid.
@@ -94,17 +90,16 @@ pub fn convert(
   if replaced is some(:folder) { fail io.error(output, :is_folder) }
   if replaced is some(:file) { Destination.of(output).fail_if_protected() }
 
-  var report = Report { rows: [], trials: [], input_size: 0, copy_size: none }
+  var report: Report? = none
   save_unless_changed(output, file, started, add => {
     // The save now keeps to its folder. Until it began, the path could still be led to the input.
     if io.stat(output) is some(found) and found.is_same_file(original) { fail OutputIsInput {} }
 
     var written = Written()
     report = write_copy(file, choose, limits, edit written, add)
-    if report.copy_size is none { fail NothingFits { report } }
   })
 
-  report
+  report else panic("a save that succeeds has been filled")
 }
 
 // Saves like `io.save_with`, but only if `source` still has its stamp at the last moment.
@@ -156,24 +151,29 @@ fn write_copy(
 
   // There's a copy exactly if no row is over a limit, even if the input changes.
   claim if succeeds {
-    (result.copy_size is not none) == every row in result.rows { is_within(row, limits) }
+    are_within(result.costs.rows, limits) and written.bytes.size == result.copy_size
   }
 
-  claim if succeeds { written.bytes.size == (result.copy_size else 0) }
+  claim if fails NothingFits(unsaved) {
+    not are_within(unsaved.costs.rows, limits) and written.bytes.is_empty()
+  }
+
+  // The copy is faithful, and each tensor has the type that it should.
   claim every contents: List<u8> {
     if succeeds and io.holds(file.name, contents) {
       result.input_size == contents.size and any originals: List<Tensor> {
-        (result.copy_size is none or any copies: List<Tensor> {
-          is_faithful(contents, originals, written.bytes, copies, result.rows)
-        })
-          and result.rows.size == originals.size
-          and if limits.is_empty() {
-            every i in 0..originals.size { result.rows[i].to == choose(originals[i])[0] }
-          } else {
-            is_tried(contents, originals, result, limits) and every i in 0..originals.size {
-              is_search(result.trials[i], choose(originals[i]), limits)
-            }
-          }
+        (any copies: List<Tensor> {
+          is_faithful(contents, originals, written.bytes, copies, result.costs.rows)
+        }) and is_chosen(contents, originals, result.costs, choose, limits)
+      }
+    }
+  }
+
+  // If nothing fits, every tensor still has its true trials.
+  claim every contents: List<u8> {
+    if fails NothingFits(unsaved) and io.holds(file.name, contents) {
+      any originals: List<Tensor> {
+        is_chosen(contents, originals, unsaved.costs, choose, limits)
       }
     }
   }
@@ -182,7 +182,7 @@ fn write_copy(
   claim every contents: List<u8> {
     every tensors: List<Tensor> {
       if io.holds(file.name, contents) and is_checkpoint(contents, tensors) {
-        succeeds or has_a_read_failed() or Written.write failed _
+        succeeds or fails NothingFits or has_a_read_failed() or Written.write failed _
       }
     }
   }
@@ -193,13 +193,13 @@ fn write_copy(
   if limits.is_empty() {
     targets = source.header.tensors.map(tensor => choose(tensor)[0])
     rows = write_tensors(edit converter, targets, edit written, add)
-    return Report { rows, trials: [], input_size, copy_size: written.size }
+    return Report { costs: Costs { rows, trials: [] }, input_size, copy_size: written.size }
   }
 
   trials = try_tensors(edit converter, choose)
   planned = trials.map(tried => tried[tried.size - 1])
   if not planned.all(row => row.meets(limits)) {
-    return Report { rows: planned, trials, input_size, copy_size: none }
+    fail NothingFits { costs: Costs { rows: planned, trials } }
   }
 
   // A write through a memory mapping may move none of the file's times. It mustn't put a tensor
@@ -220,7 +220,7 @@ fn write_copy(
     faithful.equal_row_is_within(planned[i], rows[i], limits)
   }
 
-  Report { rows, trials, input_size, copy_size: written.size }
+  Report { costs: Costs { rows, trials }, input_size, copy_size: written.size }
 }
 
 // Writes a header, and each tensor in its target's type.

@@ -1,11 +1,12 @@
 // What a whole copy and its report have to be. The program runs none of this.
+import ./choice { Candidates }
 import ./elements { is_converted, is_cost }
 import ./format { header_bytes }
 import ./header { Tensor, is_sound, product }
 import ./limit { Limit }
 import ./magnitude { is_largest }
 import ./precision { Precision }
-import ./report { Report, Row }
+import ./report { Costs, Row }
 import ./tally { Tally }
 
 // Whether a file begins with a header that lists these tensors, and that meets the rules.
@@ -136,6 +137,10 @@ pub spec fn is_within(row: Row, limits: [Limit]) -> Bool {
   every limit in limits { not limit.is_exceeded_by(row.tally, row.magnitude) }
 }
 
+pub spec fn are_within(rows: [Row], limits: [Limit]) -> Bool {
+  every row in rows { is_within(row, limits) }
+}
+
 // Whether the types were tried in order, until one was within the limits or there were no more.
 pub spec fn is_search(tried: [Row], types: [Precision], limits: [Limit]) -> Bool {
   0 < tried.size <= types.size
@@ -150,13 +155,32 @@ pub spec fn are_trials(tried: [Row], original: Tensor, input: [u8], limits: [Lim
 
 // Whether `input` is a checkpoint with these tensors, each of which has true trials, the last of
 // which is its row.
-pub spec fn is_tried(input: [u8], originals: [Tensor], report: Report, limits: [Limit]) -> Bool {
+spec fn is_tried(input: [u8], originals: [Tensor], costs: Costs, limits: [Limit]) -> Bool {
   is_checkpoint(input, originals)
-    and report.trials.size == originals.size
-    and report.rows.size == originals.size
-    and every i, tried in report.trials {
+    and costs.trials.size == originals.size
+    and costs.rows.size == originals.size
+    and every i, tried in costs.trials {
       data = data_of(input, header_bytes(originals).size, originals[i])
-      are_trials(tried, originals[i], data, limits) and tried.last() == report.rows[i]
+      are_trials(tried, originals[i], data, limits) and tried.last() == costs.rows[i]
+    }
+}
+
+// Whether each tensor's row is in the type that the search of its candidates ends with. With no
+// limits, that's the first of them.
+pub spec fn is_chosen(
+  input: [u8],
+  originals: [Tensor],
+  costs: Costs,
+  choose: fn(Tensor) -> Candidates,
+  limits: [Limit],
+) -> Bool {
+  costs.rows.size == originals.size
+    and if limits.is_empty() {
+      every i in 0..originals.size { costs.rows[i].to == choose(originals[i])[0] }
+    } else {
+      is_tried(input, originals, costs, limits) and every i in 0..originals.size {
+        is_search(costs.trials[i], choose(originals[i]), limits)
+      }
     }
 }
 

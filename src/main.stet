@@ -8,6 +8,7 @@ import ./choice { Choice, Rule, Targets }
 import ./header
 import ./layout
 import ./limit { Limit }
+import ./report { Costs, format_costs }
 import ./report_file { ReportFile }
 import ./stamp
 import ./unfinished { UnsafeName }
@@ -156,31 +157,39 @@ fn run(options: Options) -> u8 {
     options.limit,
     started,
   ) catch checkpoint.NothingFits(unsaved) {
-    unsaved.report
+    return explain_that_nothing_fits(unsaved.costs, choice, options.limit)
   }
 
   // Saving comes before any printing, which may wait for ever on a reader.
-  (text, is_saved) = (findings.format(options.limit), findings.copy_size is not none)
+  text = findings.format(options.limit)
   var exit_code: u8 = 0
-  if is_saved and options.report is some(file) and checked is some(place) {
+  if options.report is some(file) and checked is some(place) {
     trouble = trouble_with(file, () => report_file.save(place, output, text))
     if trouble is some(why) { exit_code = complain_of_loss("couldn't be saved: {why}") }
   }
 
-  for rule in choice.unused_rules(findings.rows.map(row => row.name)) {
-    Log.line("tensorconv: warning: --set {system.unquoted_line(rule.text())} applied to no tensor")
+  warn_of_unused_rules(choice, findings.costs)
+  io.write_stdout(text) catch e {
+    loss = if options.report is none { "was lost" } else { "couldn't be printed" }
+    return complain_of_loss("{loss}: {e}")
   }
 
-  io.write_stdout(text) catch e {
-    if is_saved {
-      loss = if options.report is none { "was lost" } else { "couldn't be printed" }
-      return complain_of_loss("{loss}: {e}")
-    }
+  exit_code
+}
 
+fn explain_that_nothing_fits(costs: Costs, choice: Choice, limits: [Limit]) -> u8 {
+  warn_of_unused_rules(choice, costs)
+  io.write_stdout(format_costs(costs, limits)) catch e {
     return complain(exit_nothing_fits, "{nothing_fits}, and the report was lost: {e}")
   }
 
-  if is_saved { exit_code } else { complain(exit_nothing_fits, nothing_fits) }
+  complain(exit_nothing_fits, nothing_fits)
+}
+
+fn warn_of_unused_rules(choice: Choice, costs: Costs) {
+  for rule in choice.unused_rules(costs.rows.map(row => row.name)) {
+    Log.line("tensorconv: warning: --set {system.unquoted_line(rule.text())} applied to no tensor")
+  }
 }
 
 fn run_or_complain(options: Options) -> u8 {

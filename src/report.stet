@@ -12,12 +12,11 @@ pub fn Row.is_over(self, limit: Limit) -> Bool { limit.is_exceeded_by(@tally, @m
 
 pub fn Row.meets(self, limits: [Limit]) -> Bool { not limits.any(limit => @is_over(limit)) }
 
-pub data Report {
-  rows: List<Row>,
-  trials: List<List<Row>>,  // Each tensor's row in each type that was tried, if there are limits
-  input_size: Int,
-  copy_size: Int?,  // This is none if a tensor fits no type, so that there's no copy.
-}
+// `trials` has each tensor's row in each type that was tried, if there are limits.
+pub data Costs { rows: List<Row>, trials: List<List<Row>> }
+
+// A copy's report. If nothing fits, there's no copy, and only the costs are reported.
+pub data Report { costs: Costs, input_size: Int, copy_size: Int }
 
 // A name of more bytes than this juts out of its column, so that every line isn't padded to it.
 const max_aligned_name = 200
@@ -30,11 +29,20 @@ fn Row.shown_name(self) -> Text {
   unicode.format_table([[@name]], []).trim_suffix("\n")
 }
 
+// Returns the whole report, which has the sizes only if there are limits.
 pub fn Report.format(self, limits: [Limit]) -> Text {
-  var output = format_table(@rows)
-  if limits.is_empty() { return output }
+  var output = format_costs(@costs, limits)
+  if not limits.is_empty() {
+    output.add("size: {@input_size} bytes before, {@copy_size} after\n")
+  }
 
-  for tried in @trials {
+  output
+}
+
+// Returns the table, and then a line for each limit that a tried type was over.
+pub fn format_costs(costs: Costs, limits: [Limit]) -> Text {
+  var output = format_table(costs.rows)
+  for tried in costs.trials {
     for row in tried {
       for limit in limits {
         if row.is_over(limit) {
@@ -42,10 +50,6 @@ pub fn Report.format(self, limits: [Limit]) -> Text {
         }
       }
     }
-  }
-
-  if @copy_size is some(size) {
-    output.add("size: {@input_size} bytes before, {size} after\n")
   }
 
   output

@@ -62,12 +62,7 @@ test "the limits that were exceeded follow the table, by tensor, then type, then
   a_wider = Row { ..a, to: :bf16, tally: Tally { rounded: 1, largest_error: 0.25 } }
   (a_kept, b) = (Row { ..row_named("a"), to: :f32 }, Row { ..a, name: "b" })
   limits = limits_of(["flushed=00", "overflowed=0", "error=1E-1"])
-  report = Report {
-    rows: [a_kept, b],
-    trials: [[a, a_wider, a_kept], [b]],
-    input_size: 9,
-    copy_size: none,
-  }
+  costs = Costs { rows: [a_kept, b], trials: [[a, a_wider, a_kept], [b]] }
 
   lines = """
     a: f16 is over flushed=00
@@ -78,12 +73,12 @@ test "the limits that were exceeded follow the table, by tensor, then type, then
 
     """
 
-  expect report.format(limits) == format_table(report.rows) + lines
+  expect format_costs(costs, limits) == format_table(costs.rows) + lines
 }
 
 test "the sizes come last, and only with a limit" {
   rows: List<Row> = [row_named("a")]
-  report = Report { rows, trials: [rows], input_size: 209, copy_size: 191 }
+  report = Report { costs: Costs { rows, trials: [rows] }, input_size: 209, copy_size: 191 }
   expect report.format([]) == format_table(rows)
   expect report.format(limits_of(["error=0"]))
     == format_table(rows) + "size: 209 bytes before, 191 after\n"
@@ -100,7 +95,7 @@ test "a name is shown below the table as it is in it" {
   padding = "x".repeat(each(0, max_aligned_name))
   shown = padding + if padding.is_empty() { in_column } else { jutting }
   rows: List<Row> = [Row { ..row_named(padding + name), tally: Tally { flushed: 1 } }]
-  report = Report { rows, trials: [rows], input_size: 0, copy_size: none }
-  lines = report.format(limits_of(["flushed=0"])).lines().map(line => "{line}")
+  costs = Costs { rows, trials: [rows] }
+  lines = format_costs(costs, limits_of(["flushed=0"])).lines().map(line => "{line}")
   expect lines[1].starts_with("{shown}  ") and lines[3..] == ["{shown}: f16 is over flushed=0"]
 }
