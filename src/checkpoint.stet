@@ -1,9 +1,7 @@
-// Converts a checkpoint file a run of elements at a time, so that its size doesn't affect memory.
-import file_changes
+// Makes the bytes of a checkpoint's copy, and its report.
 import io
 import ./choice { Candidates }
 import ./converter { Converter }
-import ./destination { Destination }
 import ./faithful {
   are_within, data_of, end_of, is_checkpoint, is_chosen, is_faithful, is_packed, is_row_true,
   is_trial, is_within,
@@ -15,131 +13,15 @@ import ./limit { Limit }
 import ./precision { Precision }
 import ./report { Costs, Report, Row }
 import ./source { Source, has_a_read_failed }
-import ./stamp { Stamp }
 import ./trials { try_tensors }
 import ./written { Written }
 
 // A tensor is over a limit in every type that it may have.
 pub data NothingFits { costs: Costs }
 
-pub data OutputIsInput {}
-
-// Saves a copy in which each tensor has the first of its candidates that meets the limits, and
-// returns what that cost. `started` is the input's stamp from when the run began. If it fails,
-// whatever was at `output` is left as it was.
-pub fn convert(
-  input: Path,
-  output: Path,
-  choose: fn(Tensor) -> Candidates,
-  limits: [Limit],
-  started: Stamp?,
-) -> Report {
-  claim never uses files except [
-    files.read,
-    Destination.of,
-    Destination.fail_if_protected,
-    save_unless_changed,
-  ]
-  claim before io.save_with(path, _, _) { path == output }
-  claim before file_changes.save_by_writer(path, _, _) { path == output }
-  claim before write_copy(source, _, _, _, _) { source.name == input.display() }
-
-  // Nothing is saved over the copy, and no second one is added to it.
-  claim io.save_with.calls.size + file_changes.save_by_writer.calls.size <= 1
-  claim write_copy.calls.size <= 1
-
-  // The input is found to be unchanged after it's been read, and after the copy has been synced.
-  claim if succeeds {
-    after write_copy(source, _, _, _, _) returned _ {
-      stamp.fail_if_changed(source, started) returned _
-    }
-  }
-
-  claim file_changes.Writer.sync returned _ or file_changes.save_by_writer never returned _
-  claim after file_changes.Writer.sync(_) returned _ {
-    stamp.fail_if_changed(since: started) called
-  }
-
-  claim if stamp.fail_if_changed failed _ { fails and file_changes.save_by_writer never returned _ }
-
-  // The report is that of the copy that was saved.
-  claim if succeeds {
-    (io.save_with returned _ or file_changes.save_by_writer returned _)
-      and write_copy never failed
-      and last write_copy returned report
-      and identical(report, result)
-  }
-
-  // No copy is saved with a tensor that's over a limit.
-  claim if succeeds { are_within(result.costs.rows, limits) }
-
-  claim if fails NothingFits(unsaved) {
-    io.save_with never returned _
-      and file_changes.save_by_writer never returned _
-      and any write_copy failed NothingFits(found) { identical(found, unsaved) }
-  }
-
-  // The library refuses these too, but only says that they're invalid.
-  file = io.open(input)
-  original = file.stat()
-  if original.kind is not :file {
-    fail file.error(if original.kind is :folder { :is_folder } else { :not_file })
-  }
-
-  replaced = io.stat(output)?.kind
-  if replaced is some(:folder) { fail io.error(output, :is_folder) }
-  if replaced is some(:file) { Destination.of(output).fail_if_protected() }
-
-  var report: Report? = none
-  save_unless_changed(output, file, started, add => {
-    // The save now keeps to its folder. Until it began, the path could still be led to the input.
-    if io.stat(output) is some(found) and found.is_same_file(original) { fail OutputIsInput {} }
-
-    var written = Written()
-    report = write_copy(file, choose, limits, edit written, add)
-  })
-
-  report else panic("a save that succeeds has been filled")
-}
-
-// Saves like `io.save_with`, but only if `source` still has its stamp at the last moment.
-inline fn save_unless_changed<E>(
-  path: Path,
-  source: io.File,
-  since: Stamp?,
-  fill: fn(fn([u8]) fails io.Error) fails E | io.Error,
-) {
-  claim never uses files except [
-    files.read,
-    fill,
-    io.save_with,
-    file_changes.save_by_writer,
-    file_changes.Writer.add,
-    file_changes.Writer.sync,
-  ]
-
-  {
-    if io.stat(path)?.kind is some(:char_device) {
-      // There's no Writer for /dev/null.
-      io.save_with(path, fill)
-      stamp.fail_if_changed(source, since)
-    } else {
-      file_changes.save_by_writer(path, writer => {
-        fill(piece => writer.add(piece))
-
-        // The save would do this too, but after the check, and it can take longer than converting.
-        writer.sync()
-        stamp.fail_if_changed(source, since)
-      })
-    }
-  } catch e {
-    // A change may be why the checkpoint was refused, or why nothing fits.
-    stamp.fail_if_changed(source, since)
-    fail e
-  }
-}
-
-fn write_copy(
+// Passes `add` a copy of the file, in which each tensor has the first of its candidates that meets
+// the limits. If a tensor has none, this fails with `NothingFits` before it has written anything.
+pub fn write_copy(
   file: io.File,
   choose: fn(Tensor) -> Candidates,
   limits: [Limit],

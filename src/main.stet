@@ -5,6 +5,7 @@ import sockets
 import system
 import ./checkpoint
 import ./choice { Choice, Rule, Targets }
+import ./copy_file
 import ./header
 import ./layout
 import ./limit { Limit }
@@ -14,9 +15,9 @@ import ./stamp
 import ./unfinished { UnsafeName }
 
 // The copy and the report are the only files that are ever written, and neither is the original.
-claim never uses files except [files.read, checkpoint.convert, report_file.check, report_file.save]
+claim never uses files except [files.read, copy_file.convert, report_file.check, report_file.save]
 
-claim before checkpoint.convert(original, target, _, _, _) {
+claim before copy_file.convert(original, target, _, _, _) {
   io.is_same_file(original, target) returned false
 }
 
@@ -89,28 +90,28 @@ spec fn are_names_safe(options: Options) -> Bool {
 
 fn run(options: Options) -> u8 {
   // A run that saves no copy leaves an earlier report as it was.
-  claim before report_file.save(_, _, _) { checkpoint.convert returned _ }
+  claim before report_file.save(_, _, _) { copy_file.convert returned _ }
 
   // What's saved is the whole report of this run, and is what's printed.
   claim before report_file.save(checked, output, text) {
     (any report_file.check(_, _, _) returned found { identical(checked, found) })
       and output == options.output.path()
-      and last checkpoint.convert returned findings
+      and last copy_file.convert returned findings
       and text == findings.format(options.limit)
   }
 
   claim before io.write_stdout(printed) {
-    last checkpoint.convert returned findings and printed == findings.format(options.limit).bytes
-      or checkpoint.convert failed _
+    last copy_file.convert returned findings and printed == findings.format(options.limit).bytes
+      or copy_file.convert failed _
   }
 
   // Beginning a save clears a leftover away, so the checkpoints' names are checked before either.
   claim before report_file.check(_, _, _) { are_names_safe(options) }
-  claim before checkpoint.convert(_, _, _, _, _) { are_names_safe(options) }
+  claim before copy_file.convert(_, _, _, _, _) { are_names_safe(options) }
 
   // The input is watched from before anything is written.
   claim before stamp.of(_) { report_file.check never called }
-  claim before checkpoint.convert(original, _, _, _, since) {
+  claim before copy_file.convert(original, _, _, _, since) {
     last stamp.of(watched) returned taken and watched == original and taken == since
   }
 
@@ -119,16 +120,16 @@ fn run(options: Options) -> u8 {
       and path == file.path()
       and input == options.input.path()
       and output == options.output.path()
-      and checkpoint.convert never called
+      and copy_file.convert never called
   }
 
   // Nothing is converted until the report's file has passed its check.
-  claim before checkpoint.convert(_, _, _, _, _) {
+  claim before copy_file.convert(_, _, _, _, _) {
     options.report is none or report_file.check returned _
   }
 
   // Once the copy is saved, losing one form of the report doesn't stop the other, and isn't hidden.
-  claim after checkpoint.convert(_, _, _, _, _) returned _ {
+  claim after copy_file.convert(_, _, _, _, _) returned _ {
     succeeds
       and io.write_stdout called
       and (options.report is none or report_file.save called)
@@ -139,7 +140,7 @@ fn run(options: Options) -> u8 {
   started = stamp.of(input)
   unfinished.refuse_as_input(input)
   unfinished.refuse_as_output(output)
-  if io.is_same_file(input, output) { fail checkpoint.OutputIsInput {} }
+  if io.is_same_file(input, output) { fail copy_file.OutputIsInput {} }
 
   var checked: ReportFile? = none
   if options.report is some(file) {
@@ -150,7 +151,7 @@ fn run(options: Options) -> u8 {
   }
 
   choice = Choice { rules: options.set, fallback: options.to }
-  findings = checkpoint.convert(
+  findings = copy_file.convert(
     input,
     output,
     tensor => choice.types_for(tensor),
@@ -197,7 +198,7 @@ fn run_or_complain(options: Options) -> u8 {
     match e {
       layout.Damage(damage) => complain(exit_refused, "{options.input.text()}: {damage}")
       header.Refusal(refusal) => complain(exit_refused, "{options.input.text()}: {refusal}")
-      checkpoint.OutputIsInput(_) => complain(exit_trouble, "the copy would replace the original")
+      copy_file.OutputIsInput(_) => complain(exit_trouble, "the copy would replace the original")
       UnsafeName(name) => complain(exit_trouble, name.message())
       io.Error(error) => complain(exit_trouble, error.unquoted())
     }
