@@ -3,15 +3,13 @@ import file_changes
 import io
 import ./checkpoint { NothingFits, write_copy }
 import ./choice { Candidates }
-import ./destination { Destination }
 import ./faithful { are_within }
 import ./header { Tensor }
 import ./limit { Limit }
 import ./report { Report }
+import ./safety
 import ./stamp { Stamp }
 import ./written { Written }
-
-pub data OutputIsInput {}
 
 // Saves a copy in which each tensor has the first of its candidates that meets the limits, and
 // returns what that cost. `started` is the input's stamp from when the run began.
@@ -25,12 +23,7 @@ pub fn convert(
   limits: [Limit],
   started: Stamp?,
 ) -> Report {
-  claim never uses files except [
-    files.read,
-    Destination.of,
-    Destination.fail_if_protected,
-    save_unless_changed,
-  ]
+  claim never uses files except [files.read, safety.check_checkpoints, save_unless_changed]
 
   // One copy of the input is written, and it's saved once, at the output.
   claim before write_copy(source, _, _, _, _) { source.name == input.display() }
@@ -56,22 +49,11 @@ pub fn convert(
     not is_saved() and any write_copy failed NothingFits(found) { identical(found, unsaved) }
   }
 
-  // The library refuses these too, but only says that they're invalid.
   file = io.open(input)
-  original = file.stat()
-  if original.kind is not :file {
-    fail file.error(if original.kind is :folder { :is_folder } else { :not_file })
-  }
-
-  replaced = io.stat(output)?.kind
-  if replaced is some(:folder) { fail io.error(output, :is_folder) }
-  if replaced is some(:file) { Destination.of(output).fail_if_protected() }
-
+  original = safety.check_checkpoints(file, output)
   var report: Report? = none
   save_unless_changed(output, file, started, add => {
-    // The save now keeps to its folder. Until it began, the path could still be led to the input.
-    if io.stat(output) is some(found) and found.is_same_file(original) { fail OutputIsInput {} }
-
+    safety.refuse_original(output, original)
     var written = Written()
     report = write_copy(file, choose, limits, edit written, add)
   })

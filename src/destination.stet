@@ -6,6 +6,7 @@ import file_details
 import io
 import system { Disk, FsError, OpenFile }
 import unix { FileControl, FileInfo, Metadata, Process }
+import ./lookup { are_one_file }
 
 // The folder is held open, so this stays with it wherever `path` comes to lead.
 pub type Destination { path: Path, folder: OpenFile, name: List<u8> }
@@ -29,9 +30,10 @@ pub fn Destination.metadata(self) -> Metadata? {
   }
 }
 
-// Whether saves at both would create or replace the same name in the same folder.
-pub fn Destination.is_same(self, other: Destination) -> Bool {
-  @name == other.name and @folder_metadata().is_same_file(other.folder_metadata())
+// Whether saves at both would create or replace the same name in the same folder. Unlike
+// `are_one_file`, this works for a file that doesn't exist yet.
+pub fn Destination.is_same_place(self, other: Destination) -> Bool {
+  @name == other.name and are_one_file(@folder_metadata(), other.folder_metadata())
 }
 
 const sticky = 0o1000

@@ -10,16 +10,15 @@ import ./header
 import ./layout
 import ./limit { Limit }
 import ./report { Costs, format_costs }
-import ./report_file { ReportFile }
+import ./report_file
+import ./safety { ReportPlace }
 import ./stamp
 import ./unfinished { UnsafeName }
 
 // The copy and the report are the only files that are ever written, and neither is the original.
-claim never uses files except [files.read, copy_file.convert, report_file.check, report_file.save]
+claim never uses files except [files.read, copy_file.convert, safety.check_report, report_file.save]
 
-claim before copy_file.convert(original, target, _, _, _) {
-  io.is_same_file(original, target) returned false
-}
+claim before copy_file.convert(original, target, _, _, _) { safety.are_apart(original, target) }
 
 // Copies a checkpoint with its tensors in another type, and reports what that cost.
 data Options {
@@ -68,13 +67,10 @@ fn complain_of_loss(loss: Str) -> u8 {
 }
 
 // Returns what went wrong, if anything, while working on the report's file.
-fn trouble_with(
-  file: cli.File,
-  work: fn() fails report_file.Clash | UnsafeName | io.Error,
-) -> Text? {
+fn trouble_with(file: cli.File, work: fn() fails safety.Clash | UnsafeName | io.Error) -> Text? {
   work() catch e {
     return match e {
-      report_file.Clash(clash) => "{file.text()}: it would replace {clash.checkpoint}"
+      safety.Clash(clash) => "{file.text()}: it would replace {clash.checkpoint}"
       UnsafeName(name) => name.message()
       io.Error(error) => error.unquoted()
     }
@@ -83,19 +79,13 @@ fn trouble_with(
   none
 }
 
-spec fn are_names_safe(options: Options) -> Bool {
-  unfinished.refuse_as_input(options.input.path()) returned _
-    and unfinished.refuse_as_output(options.output.path()) returned _
-}
-
 fn run(options: Options) -> u8 {
   // A run that saves no copy leaves an earlier report as it was.
-  claim before report_file.save(_, _, _) { copy_file.convert returned _ }
+  claim before report_file.save(_, _) { copy_file.convert returned _ }
 
   // What's saved is the whole report of this run, and is what's printed.
-  claim before report_file.save(checked, output, text) {
-    (any report_file.check(_, _, _) returned found { identical(checked, found) })
-      and output == options.output.path()
+  claim before report_file.save(checked, text) {
+    (any safety.check_report(_, _, _) returned found { identical(checked, found) })
       and last copy_file.convert returned findings
       and text == findings.format(options.limit)
   }
@@ -106,16 +96,21 @@ fn run(options: Options) -> u8 {
   }
 
   // Beginning a save clears a leftover away, so the checkpoints' names are checked before either.
-  claim before report_file.check(_, _, _) { are_names_safe(options) }
-  claim before copy_file.convert(_, _, _, _, _) { are_names_safe(options) }
+  claim before safety.check_report(_, _, _) {
+    safety.are_names_safe(options.input.path(), options.output.path())
+  }
+
+  claim before copy_file.convert(_, _, _, _, _) {
+    safety.are_names_safe(options.input.path(), options.output.path())
+  }
 
   // The input is watched from before anything is written.
-  claim before stamp.of(_) { report_file.check never called }
+  claim before stamp.of(_) { safety.check_report never called }
   claim before copy_file.convert(original, _, _, _, since) {
     last stamp.of(watched) returned taken and watched == original and taken == since
   }
 
-  claim before report_file.check(path, input, output) {
+  claim before safety.check_report(path, input, output) {
     options.report is some(file)
       and path == file.path()
       and input == options.input.path()
@@ -125,7 +120,7 @@ fn run(options: Options) -> u8 {
 
   // Nothing is converted until the report's file has passed its check.
   claim before copy_file.convert(_, _, _, _, _) {
-    options.report is none or report_file.check returned _
+    options.report is none or safety.check_report returned _
   }
 
   // Once the copy is saved, losing one form of the report doesn't stop the other, and isn't hidden.
@@ -137,14 +132,12 @@ fn run(options: Options) -> u8 {
   }
 
   (input, output) = (options.input.path(), options.output.path())
-  started = stamp.of(input)
-  unfinished.refuse_as_input(input)
-  unfinished.refuse_as_output(output)
-  if io.is_same_file(input, output) { fail copy_file.OutputIsInput {} }
+  started = safety.check_paths(input, output)
 
-  var checked: ReportFile? = none
+  var checked: ReportPlace? = none
   if options.report is some(file) {
-    trouble = trouble_with(file, () => { checked = report_file.check(file.path(), input, output) })
+    trouble =
+      trouble_with(file, () => { checked = safety.check_report(file.path(), input, output) })
     if trouble is some(why) {
       return complain(exit_trouble, "the report can't be saved: {why}")
     }
@@ -165,7 +158,7 @@ fn run(options: Options) -> u8 {
   text = findings.format(options.limit)
   var exit_code: u8 = 0
   if options.report is some(file) and checked is some(place) {
-    trouble = trouble_with(file, () => report_file.save(place, output, text))
+    trouble = trouble_with(file, () => report_file.save(place, text))
     if trouble is some(why) { exit_code = complain_of_loss("couldn't be saved: {why}") }
   }
 
@@ -198,7 +191,7 @@ fn run_or_complain(options: Options) -> u8 {
     match e {
       layout.Damage(damage) => complain(exit_refused, "{options.input.text()}: {damage}")
       header.Refusal(refusal) => complain(exit_refused, "{options.input.text()}: {refusal}")
-      copy_file.OutputIsInput(_) => complain(exit_trouble, "the copy would replace the original")
+      safety.OutputIsInput(_) => complain(exit_trouble, "the copy would replace the original")
       UnsafeName(name) => complain(exit_trouble, name.message())
       io.Error(error) => complain(exit_trouble, error.unquoted())
     }
