@@ -9,7 +9,7 @@ import ./copy_file
 import ./header
 import ./layout
 import ./limit { Limit }
-import ./report { Costs, format_costs }
+import ./report { Costs, Report, format_costs }
 import ./report_file
 import ./safety { ReportPlace }
 import ./stamp
@@ -19,6 +19,20 @@ import ./unfinished { UnsafeName }
 claim never uses files except [files.read, copy_file.convert, safety.check_report, report_file.save]
 
 claim before copy_file.convert(original, target, _, _, _) { safety.are_apart(original, target) }
+
+// Beginning a save clears a leftover away, so the checkpoints' names are checked before either.
+claim before safety.check_report(_, input, output) { safety.are_names_safe(input, output) }
+claim before copy_file.convert(input, output, _, _, _) { safety.are_names_safe(input, output) }
+
+// The input is watched from before anything is written.
+claim before stamp.of(_) { safety.check_report never called }
+
+claim before copy_file.convert(original, _, _, _, since) {
+  last stamp.of(watched) returned taken and watched == original and taken == since
+}
+
+// A run that saves no copy leaves an earlier report as it was.
+claim before report_file.save(_, _) { copy_file.convert returned _ }
 
 // Copies a checkpoint with its tensors in another type, and reports what that cost.
 data Options {
@@ -58,30 +72,47 @@ const exit_nothing_fits: u8 = 4
 
 const nothing_fits = "nothing was saved, since a tensor is over a limit in every type of its list"
 
-fn complain(exit_code: u8, message: Str) -> u8 {
-  io.report(exit_code, "tensorconv: {system.unquoted_line(message)}")
+// The --report file, once it has passed its check. Messages give its name as it was typed.
+type ReportFile { name: Text, place: ReportPlace }
+
+// Why the report's file can't be saved.
+type ReportTrouble { why: Text }
+
+fn main() -> u8 {
+  options = cli.read<Options>("tensorconv") catch e { return cli.report(e) }
+
+  // Canceling the save removes its hidden temporary file, which may hold many gigabytes.
+  (exit_code, received) =
+    sockets.until_signal([:int, :term, :hup], 5s, () => run_or_complain(options))
+  if received is some(signal) { Signals.exit_with_signal(signal) }
+  exit_code
 }
 
-fn complain_of_loss(loss: Str) -> u8 {
-  complain(exit_report_lost, "the copy was saved, but the report {loss}")
-}
-
-// Returns what went wrong, if anything, while working on the report's file.
-fn trouble_with(file: cli.File, work: fn() fails safety.Clash | UnsafeName | io.Error) -> Text? {
-  work() catch e {
-    return match e {
-      safety.Clash(clash) => "{file.text()}: it would replace {clash.checkpoint}"
-      UnsafeName(name) => name.message()
-      io.Error(error) => error.unquoted()
+fn run_or_complain(options: Options) -> u8 {
+  run(options) catch e {
+    match e {
+      layout.Damage(damage) => complain(exit_refused, "{options.input.text()}: {damage}")
+      header.Refusal(refusal) => complain(exit_refused, "{options.input.text()}: {refusal}")
+      safety.OutputIsInput(_) => complain(exit_trouble, "the copy would replace the original")
+      ReportTrouble(trouble) => complain(exit_trouble, "the report can't be saved: {trouble.why}")
+      UnsafeName(name) => complain(exit_trouble, name.message())
+      io.Error(error) => complain(exit_trouble, error.unquoted())
     }
   }
-
-  none
 }
 
 fn run(options: Options) -> u8 {
-  // A run that saves no copy leaves an earlier report as it was.
-  claim before report_file.save(_, _) { copy_file.convert returned _ }
+  // The files are the ones that were named, and nothing is converted until FILE has been checked.
+  claim before safety.check_report(path, input, output) {
+    options.report is some(file)
+      and path == file.path()
+      and options.names(input, output)
+      and copy_file.convert never called
+  }
+
+  claim before copy_file.convert(input, output, _, _, _) {
+    options.names(input, output) and (options.report is none or safety.check_report returned _)
+  }
 
   // What's saved is the whole report of this run, and is what's printed.
   claim before report_file.save(checked, text) {
@@ -95,34 +126,6 @@ fn run(options: Options) -> u8 {
       or copy_file.convert failed _
   }
 
-  // Beginning a save clears a leftover away, so the checkpoints' names are checked before either.
-  claim before safety.check_report(_, _, _) {
-    safety.are_names_safe(options.input.path(), options.output.path())
-  }
-
-  claim before copy_file.convert(_, _, _, _, _) {
-    safety.are_names_safe(options.input.path(), options.output.path())
-  }
-
-  // The input is watched from before anything is written.
-  claim before stamp.of(_) { safety.check_report never called }
-  claim before copy_file.convert(original, _, _, _, since) {
-    last stamp.of(watched) returned taken and watched == original and taken == since
-  }
-
-  claim before safety.check_report(path, input, output) {
-    options.report is some(file)
-      and path == file.path()
-      and input == options.input.path()
-      and output == options.output.path()
-      and copy_file.convert never called
-  }
-
-  // Nothing is converted until the report's file has passed its check.
-  claim before copy_file.convert(_, _, _, _, _) {
-    options.report is none or safety.check_report returned _
-  }
-
   // Once the copy is saved, losing one form of the report doesn't stop the other, and isn't hidden.
   claim after copy_file.convert(_, _, _, _, _) returned _ {
     succeeds
@@ -131,41 +134,65 @@ fn run(options: Options) -> u8 {
       and result == if io.write_stdout failed _ or report_file.save failed _ { 3 } else { 0 }
   }
 
-  (input, output) = (options.input.path(), options.output.path())
+  (input, output, limits) = (options.input.path(), options.output.path(), options.limit)
   started = safety.check_paths(input, output)
-
-  var checked: ReportPlace? = none
-  if options.report is some(file) {
-    trouble =
-      trouble_with(file, () => { checked = safety.check_report(file.path(), input, output) })
-    if trouble is some(why) {
-      return complain(exit_trouble, "the report can't be saved: {why}")
-    }
-  }
-
+  report_to = check_report_file(options.report, input, output)
   choice = Choice { rules: options.set, fallback: options.to }
   findings = copy_file.convert(
     input,
     output,
     tensor => choice.types_for(tensor),
-    options.limit,
+    limits,
     started,
   ) catch checkpoint.NothingFits(unsaved) {
-    return explain_that_nothing_fits(unsaved.costs, choice, options.limit)
+    return explain_that_nothing_fits(unsaved.costs, choice, limits)
   }
 
-  // Saving comes before any printing, which may wait for ever on a reader.
-  text = findings.format(options.limit)
+  deliver(findings, report_to, choice, limits)
+}
+
+spec fn Options.names(self, input: Path, output: Path) -> Bool {
+  input == @input.path() and output == @output.path()
+}
+
+fn check_report_file(given: cli.File?, input: Path, output: Path) -> ReportFile? {
+  file = try given
+  place = as_report_trouble(file.text(), () => safety.check_report(file.path(), input, output))
+  ReportFile { name: file.text(), place }
+}
+
+// Turns each way in which work on the report's file can fail into a `ReportTrouble`.
+fn as_report_trouble<T: Owned>(
+  name: Str,
+  work: fn() -> T fails safety.Clash | UnsafeName | io.Error,
+) -> T {
+  work() catch e {
+    why = match e {
+      safety.Clash(clash) => "{name}: it would replace {clash.checkpoint}"
+      UnsafeName(unsafe) => unsafe.message()
+      io.Error(error) => error.unquoted()
+    }
+
+    fail ReportTrouble { why }
+  }
+}
+
+// Saves and prints the report of a copy that has been saved, and returns the exit code.
+fn deliver(findings: Report, report_to: ReportFile?, choice: Choice, limits: [Limit]) -> u8 {
+  text = findings.format(limits)
   var exit_code: u8 = 0
-  if options.report is some(file) and checked is some(place) {
-    trouble = trouble_with(file, () => report_file.save(place, text))
-    if trouble is some(why) { exit_code = complain_of_loss("couldn't be saved: {why}") }
+
+  // Saving comes before any printing, which may wait for ever on a reader.
+  if report_to is some(file) {
+    as_report_trouble(file.name, () => report_file.save(file.place, text)) catch trouble {
+      exit_code = complain_of_loss("couldn't be saved: {trouble.why}")
+    }
   }
 
   warn_of_unused_rules(choice, findings.costs)
   io.write_stdout(text) catch e {
-    loss = if options.report is none { "was lost" } else { "couldn't be printed" }
-    return complain_of_loss("{loss}: {e}")
+    loss = if report_to is none { "was lost" } else { "couldn't be printed" }
+    exit_code = complain_of_loss("{loss}: {e}")
   }
 
   exit_code
@@ -186,24 +213,10 @@ fn warn_of_unused_rules(choice: Choice, costs: Costs) {
   }
 }
 
-fn run_or_complain(options: Options) -> u8 {
-  run(options) catch e {
-    match e {
-      layout.Damage(damage) => complain(exit_refused, "{options.input.text()}: {damage}")
-      header.Refusal(refusal) => complain(exit_refused, "{options.input.text()}: {refusal}")
-      safety.OutputIsInput(_) => complain(exit_trouble, "the copy would replace the original")
-      UnsafeName(name) => complain(exit_trouble, name.message())
-      io.Error(error) => complain(exit_trouble, error.unquoted())
-    }
-  }
+fn complain_of_loss(loss: Str) -> u8 {
+  complain(exit_report_lost, "the copy was saved, but the report {loss}")
 }
 
-fn main() -> u8 {
-  options = cli.read<Options>("tensorconv") catch e { return cli.report(e) }
-
-  // Canceling the save removes its hidden temporary file, which may hold many gigabytes.
-  (exit_code, received) =
-    sockets.until_signal([:int, :term, :hup], 5s, () => run_or_complain(options))
-  if received is some(signal) { Signals.exit_with_signal(signal) }
-  exit_code
+fn complain(exit_code: u8, message: Str) -> u8 {
+  io.report(exit_code, "tensorconv: {system.unquoted_line(message)}")
 }
