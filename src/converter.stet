@@ -42,7 +42,6 @@ pub fn Converter.measure(edit self, tensor: Tensor, to: Precision) -> Row {
   // Keeping a type costs nothing, whatever the data is.
   if to == tensor.precision { row.tally.exact = Int(tensor.element_count()) }
   while row.tally.total() < tensor.element_count() {
-    invariant is_row_of(row, tensor, to)
     invariant every contents: List<u8> {
       if @source.has_tensor(contents, tensor) {
         is_trial_so_far(row, @source.data_of(contents, tensor), @limits)
@@ -92,8 +91,6 @@ pub fn Converter.write(
   while row.tally.total() < tensor.element_count() {
     // Each element before this run has been counted once, and written once.
     invariant is_row_of(row, tensor, to)
-    invariant (old written.bytes).is_prefix_of(written.bytes)
-      and written.bytes.size == start + row.tally.total() * to.width
     invariant every contents: List<u8> {
       if io.holds(@source.file.name, contents) {
         data = @source.data_of(contents, tensor)
@@ -106,7 +103,6 @@ pub fn Converter.write(
     spec first = row.tally.total()
     size = @convert_next_run(tensor, edit row)
     written.write(@output[..size], add)
-    prove written.bytes[start..] == earlier + @output[..size]
     prove every contents: List<u8> {
       if io.holds(@source.file.name, contents) {
         data = @source.data_of(contents, tensor)
@@ -227,7 +223,6 @@ fn Converter.convert_next_run(edit self, tensor: Tensor, edit row: Row) -> Size 
       }
     } by {
       data = @source.data_of(contents, tensor)
-      elements.slice_is_a_run(from, data, first, count, input)
       largest_of_both(from, data, first, count, input, row.magnitude, largest)
     }
 

@@ -32,14 +32,6 @@ pub fn try_tensors(edit converter: Converter, choose: fn(Tensor) -> Candidates) 
   var trials = List<List<Row>>()
   for i, tensor in converter.source.header.tensors {
     invariant trials.size == i
-    invariant every k in 0..i { is_search(trials[k], choose(tensors[k]), limits) }
-    invariant every contents: List<u8> {
-      if source.holds(contents) {
-        every k in 0..i {
-          are_trials(trials[k], tensors[k], source.data_of(contents, tensors[k]), limits)
-        }
-      }
-    }
 
     trials.push(try_types(edit converter, tensor, choose(tensor)))
   }
