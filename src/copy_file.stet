@@ -14,8 +14,8 @@ import ./written { Written }
 // Saves a copy in which each tensor has the first of its candidates that meets the limits, and
 // returns what that cost. `started` is the input's stamp from when the run began.
 //
-// A failure leaves `output` as it was, unless it comes in the last step, which syncs the folder.
-// The new copy is then in place, but may not survive a power cut.
+// A failure leaves `output` as it was, unless the disk fails in the last two steps, which give the
+// copy its name and sync the folder. The whole new copy may then be in place.
 pub fn convert(
   input: Path,
   output: Path,
